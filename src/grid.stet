@@ -1,0 +1,60 @@
+// Points and struts on the whole-number grid. z is the height above the base.
+
+// The longest side of a cell or a shape, in grid steps. It keeps the arithmetic exact, and is a
+// meter even on a grid of one micrometer.
+pub const max_length = 1_000_000
+
+pub type Length = Int where 1 <= it <= max_length
+
+// Before it's trimmed, a tiled cell may stick out of its shape by up to its own size.
+pub type Coordinate = Int where -max_length <= it <= 2 * max_length
+
+pub data Point { x: Coordinate, y: Coordinate, z: Coordinate }
+
+pub Point is Shown {
+  fn text(self) -> Text { "({@x}, {@y}, {@z})" }
+}
+
+pub fn Point.is_on_base(self) -> Bool { @z == 0 }
+
+// Orders points from the bottom up, then from front to back, then from left to right.
+pub fn Point.is_before(self, other: Point) -> Bool {
+  if @z != other.z { @z < other.z } else if @y != other.y { @y < other.y } else { @x < other.x }
+}
+
+pub data Offset { x: Int, y: Int, z: Int }
+
+pub fn Point.moved(self, offset: Offset, times: Int = 1) -> Point {
+  Point { x: @x + offset.x * times, y: @y + offset.y * times, z: @z + offset.z * times }
+}
+
+// The ends are in order, so a strut has just one spelling, whichever way it was described.
+pub data Strut { low: Point, high: Point } where low.is_before(high)
+
+// Returns none if the two points are the same.
+pub fn Strut.between(a: Point, b: Point) -> Strut? {
+  claim (result is none) == (a == b)
+  claim if result is some(strut) { strut.ends_at(a) and strut.ends_at(b) }
+
+  if a == b { return none }
+  if a.is_before(b) { Strut { low: a, high: b } } else { Strut { low: b, high: a } }
+}
+
+pub fn Strut.ends_at(self, point: Point) -> Bool { @low == point or @high == point }
+
+pub fn Strut.moved(self, offset: Offset) -> Strut {
+  Strut { low: @low.moved(offset), high: @high.moved(offset) }
+}
+
+pub fn Strut.span(self) -> Offset {
+  Offset { x: @high.x - @low.x, y: @high.y - @low.y, z: @high.z - @low.z }
+}
+
+// A strut passes through a grid point after each of `count` equal steps from its low end.
+pub data Steps { step: Offset, count: Int }
+
+pub fn Strut.steps(self) -> Steps {
+  span = @span()
+  count = span.x.gcd(span.y).gcd(span.z)
+  Steps { step: Offset { x: span.x / count, y: span.y / count, z: span.z / count }, count }
+}
