@@ -1,5 +1,6 @@
 import ./cell { Cell }
 import ./grid { Point, Strut }
+import ./lattice { Lattice }
 import ./shape { Cuboid, Shape }
 
 pub fn point(x: Int, y: Int, z: Int) -> Point { Point { x, y, z } }
@@ -19,3 +20,5 @@ pub fn body_centered_cell(side: Int) -> Cell {
   corners = [(0, 0), (side, 0), (0, side), (side, side)]
   cube_cell(side, corners.map(((x, y)) => strut((x, y, 0), (side - x, side - y, side))))
 }
+
+pub fn lattice_of(struts: [Strut]) -> Lattice { Lattice.without_loose_fragments(Set.of(struts)) }
