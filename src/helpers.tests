@@ -22,3 +22,19 @@ pub fn body_centered_cell(side: Int) -> Cell {
 }
 
 pub fn lattice_of(struts: [Strut]) -> Lattice { Lattice.without_loose_fragments(Set.of(struts)) }
+
+// Two posts with a roof that rises to the middle. Tests change it with `replace`.
+pub const hut_design: Str = """
+  \{
+    "grid_mm": 0.5,
+    "material": \{"name": "316L", "density_g_cm3": 8},
+    "min_angle_degrees": 45,
+    "cell": \{
+      "size": [4, 4, 4],
+      "points": \{"foot": [0, 0, 0], "left": [0, 0, 2], "right": [4, 0, 2], "ridge": [2, 0, 4]},
+      "struts": [["foot", "left"], ["left", "ridge"], ["ridge", "right"]]
+    },
+    "shapes": \{"hut": \{"type": "box", "width": 4, "depth": 1, "height": 4}},
+    "thickness_mm": \{"taper": [0.4, 0.2]}
+  }
+  """

@@ -1,9 +1,12 @@
 // The shapes of blocks, measured in grid steps. Each stands on the base, and the box around it has
 // a corner at the origin.
+import json { Json }
 import ./grid { Length, Point }
 
 // Every shape is convex, so a strut is inside if its ends are. Trimming relies on that.
 pub type Shape = box(Cuboid) | cylinder(Cylinder) | cone(Cone)
+
+pub Shape is Json { tag = :member("type") }
 
 pub data Cuboid { width: Length, depth: Length, height: Length }
 pub data Cylinder { diameter: Length, height: Length }

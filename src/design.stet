@@ -1,0 +1,103 @@
+// Reads the file in which an engineer describes a family of samples.
+import json { Json }
+import ./cell { Cell }
+import ./grid { Length, Point, Strut }
+import ./shape { Cuboid, Shape }
+import ./support { Degrees }
+import ./thickness { Millimeters, Profile }
+import ./tiling { Trim }
+
+pub data Design {
+  grid_mm: GridStep,
+  material: Material,
+  min_angle: Degrees,
+  cell: Cell,
+  trim: Trim,
+  shapes: Map<Text, Shape>,
+  profiles: Map<Text, Profile>,
+}
+
+pub type GridStep = Millimeters where 0.001 <= it <= 1000
+pub type Density = Decimal(3) where it > 0
+pub data Material { name: Text, density_g_cm3: Density }
+
+// The message says where the mistake is, and what's wrong there.
+pub data Invalid { message: Text }
+
+data DesignFile is Json {
+  grid_mm: GridStep,
+  material: Material,
+  min_angle_degrees: Degrees,
+  cell: CellFile,
+  trim: Trim = :cut,
+  shapes: Map<Text, Shape>,
+  thickness_mm: Map<Text, Profile>,
+}
+
+data CellFile {
+  size: (Length, Length, Length),
+  points: Map<Text, (Int, Int, Int)>,
+  struts: List<(Text, Text)>,
+}
+
+pub fn parse(source: [u8]) -> Design {
+  file = json.decode_strict<DesignFile>(source) catch e { fail Invalid { message: "{e}" } }
+  check_names("shapes", file.shapes.keys())
+  check_names("thickness_mm", file.thickness_mm.keys())
+  Design {
+    grid_mm: file.grid_mm,
+    material: file.material,
+    min_angle: file.min_angle_degrees,
+    cell: parse_cell(file.cell),
+    trim: file.trim,
+    shapes: file.shapes,
+    profiles: file.thickness_mm,
+  }
+}
+
+fn invalid(place: Str, problem: Str) -> Invalid {
+  Invalid { message: "{json.quote(place)}: {problem}" }
+}
+
+fn check_names(place: Str, names: [Text]) {
+  if names.is_empty() { fail invalid(place, "needs at least one entry") }
+  for name in names {
+    if not is_name(name) {
+      fail invalid(
+        "{place}.{name}",
+        "a name needs lower-case letters, digits or hyphens, and nothing else",
+      )
+    }
+  }
+}
+
+// A sample's folder is named SHAPE_THICKNESS. With no underscores or capitals in either part, two
+// samples can't get the same folder, even on a disk that ignores case.
+pub fn is_name(text: Str) -> Bool {
+  not text.is_empty() and text.bytes.all(byte => byte is 'a'..='z' | '0'..='9' | '-')
+}
+
+fn parse_cell(file: CellFile) -> Cell {
+  (width, depth, height) = file.size
+  var points = Map<Text, Point>()
+  for name, (x, y, z) in file.points {
+    if not (0 <= x <= width and 0 <= y <= depth and 0 <= z <= height) {
+      fail invalid("cell.points.{name}", "is outside the cell")
+    }
+
+    points[name] = Point { x, y, z }
+  }
+
+  if file.struts.is_empty() { fail invalid("cell.struts", "needs at least one strut") }
+  var struts = List<Strut>()
+  for index, (from, to) in file.struts {
+    place = "cell.struts[{index}]"
+    start = points.get(from) else fail invalid(place, "no point is named {json.quote(from)}")
+    end = points.get(to) else fail invalid(place, "no point is named {json.quote(to)}")
+    struts.push(
+      Strut.between(start, end) else fail invalid(place, "its ends are in the same place")
+    )
+  }
+
+  Cell(Cuboid { width, depth, height }, struts)
+}

@@ -1,0 +1,56 @@
+import ./helpers { box, hut_design, strut }
+
+fn complaint(original: Str, replacement: Str) -> Text {
+  _ = parse(hut_design.replace(original, replacement)) catch e { return e.message }
+  "accepted"
+}
+
+test "a design is read" {
+  design = parse(hut_design)
+  expect design.grid_mm == 0.5 and design.min_angle == 45 and design.trim == :cut
+  expect design.material == Material { name: "316L", density_g_cm3: 8 }
+  expect design.cell.struts
+    == [strut((0, 0, 0), (0, 0, 2)), strut((0, 0, 2), (2, 0, 4)), strut((4, 0, 2), (2, 0, 4))]
+  expect design.shapes.get("hut") == box(4, 1, 4)
+  expect design.profiles["taper"] == [0.4, 0.2]
+}
+
+test "a mistake in the cell is named" {
+  expect complaint("[2, 0, 4]", each("[2, 0, 5]", "[-1, 0, 4]", "[2, 9223372036854775807, 4]"))
+    == `"cell.points.ridge": is outside the cell`
+  expect complaint(`"ridge", "right"`, `"ridge", "rigth"`)
+    == `"cell.struts[2]": no point is named "rigth"`
+  expect complaint(`"foot", "left"`, `"fot", "left"`) == `"cell.struts[0]": no point is named "fot"`
+  expect complaint("[0, 0, 2]", "[0, 0, 0]") == `"cell.struts[0]": its ends are in the same place`
+  expect complaint(`["foot", "left"], ["left", "ridge"], ["ridge", "right"]`, "")
+    == `"cell.struts": needs at least one strut`
+}
+
+test "a name that couldn't be a folder of its own is refused" {
+  name = each("../hut", "Hut", "a_b", "")
+  expect complaint(`"hut"`, "\"{name}\"").starts_with("\"shapes.{name}\": a name needs")
+  expect complaint(`"taper"`, "\"{name}\"").starts_with("\"thickness_mm.{name}\": a name needs")
+}
+
+test "a number that's out of range is named" {
+  expect complaint("[2, 0, 4]", "[2.5, 0, 4]")
+    == `"cell.points.*[0], line 7": must be a whole number`
+  expect complaint("[4, 4, 4]", "[4, 4, 0]") == `"cell.size[2]": must be 1 to 1000000`
+  expect complaint(`"width": 4`, `"width": 1000001`)
+    == `"shapes.*.width, line 10": must be 1 to 1000000`
+  expect complaint("0.5", "0") == `"grid_mm": must be 0.001 to 1000`
+  expect complaint("45", "91") == `"min_angle_degrees": must be 0 to 90`
+  expect complaint(": 8", ": 0") == `"material.density_g_cm3": must be more than 0`
+  expect complaint("0.2]", "0]") == `"thickness_mm.*[1], line 11": must be 0.001 to 1000`
+  expect complaint("0.4", "0.4001")
+    == `"thickness_mm.*[0], line 11": must have at most 3 digits after the point`
+}
+
+test "what's missing, misspelled or repeated is named" {
+  expect complaint(`"box"`, `"ball"`) == `"shapes.*.type, line 10": must be box, cylinder or cone`
+  expect complaint(`"grid_mm"`, `"grid"`)
+    == "line 2: the name at column 3 isn't allowed here. Did you mean grid_mm?"
+  expect complaint("[0.4, 0.2]", "[]") == `"thickness_mm.*, line 11": needs at least one diameter`
+  expect complaint(`"taper": [0.4, 0.2]`, "") == `"thickness_mm": needs at least one entry`
+  expect complaint(`"right": [`, `"left": [`) == `"cell.points.*, line 7": appears twice`
+}
