@@ -1,0 +1,61 @@
+// A shape that's been filled with the cell and inspected. Samples that differ only in thickness
+// share one.
+import ./cell { Cell }
+import ./lattice { Lattice }
+import ./shape { Shape }
+import ./support { Faults, Slope }
+import ./tiling { Trim }
+
+pub type Block {
+  pub readonly shape: Shape,
+  pub readonly lattice: Lattice,
+  pub readonly loose_struts_removed: Int,
+  pub readonly limit: Slope,
+  pub readonly faults: Faults,
+}
+  claim every strut in @lattice.struts { tiling.is_inside(strut, @shape) }
+  claim support.lists_faults(@faults, @lattice, @limit)
+
+pub fn Block.new(cell: Cell, shape: Shape, trim: Trim, limit: Slope) -> Block {
+  claim result.shape == shape and result.limit == limit
+
+  struts = tiling.tile(cell, shape, trim)
+  lattice = Lattice.without_loose_fragments(struts)
+  faults = support.find_faults(lattice, limit)
+  Block { shape, loose_struts_removed: struts.size - lattice.struts.size, lattice, limit, faults }
+}
+
+pub fn Block.is_ready(self) -> Bool {
+  // Nothing in a ready block begins in midair.
+  claim if result {
+    every strut in @lattice.struts {
+      support.is_supported(strut.low, @lattice.struts)
+        and support.is_supported(strut.high, @lattice.struts)
+    }
+  }
+
+  // A block is ready exactly when there's something to print, and all of it can be printed.
+  claim result
+    == (@lattice.struts.size > 0
+      and (every point in @lattice.points { support.is_supported(point, @lattice.struts) })
+      and (every strut in @lattice.struts { not support.is_too_flat(strut, @limit) }))
+
+  prove if @faults.flat_struts.first() is some(flat) {
+    @faults.flat_struts.has(flat)
+      and @lattice.struts.has(flat)
+      and support.is_too_flat(flat, @limit)
+  }
+
+  prove if @faults.midair_points.first() is some(point) {
+    @faults.midair_points.has(point) and not support.is_supported(point, @lattice.struts)
+  }
+
+  not @lattice.struts.is_empty()
+    and @faults.midair_points.is_empty()
+    and @faults.flat_struts.is_empty()
+}
+
+// The words that mark a sample, wherever it's reported.
+pub fn Block.status(self) -> Str {
+  if @is_ready() { "READY" } else { "NOT READY" }
+}
