@@ -58,3 +58,9 @@ pub fn Strut.steps(self) -> Steps {
   count = span.x.gcd(span.y).gcd(span.z)
   Steps { step: Offset { x: span.x / count, y: span.y / count, z: span.z / count }, count }
 }
+
+// The angle above the horizontal, for people to read. The support module makes the decisions.
+pub fn Strut.degrees(self) -> F64 {
+  span = @span()
+  F64(span.z).atan2(F64(span.x).hypot(F64(span.y))).to_degrees()
+}

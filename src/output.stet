@@ -1,0 +1,36 @@
+// Writes a family's folder.
+import file_trees { TreeWriter }
+import system
+import ./design { Design }
+import ./sample { Sample, for_each_sample }
+import ./tables
+
+pub data Outcome { name: Text, status: Text, is_ready: Bool }
+
+// The folder appears whole or not at all. It has to be new or empty.
+pub fn save_family(design: Design, folder: Path) -> List<Outcome> {
+  options = system.TreeOptions {
+    max_total_bytes: Size.largest(),
+    max_entries: Size.largest(),
+    mode: 0o666,
+    allow_empty_target: true,
+  }
+
+  var outcomes = List<Outcome>()
+  file_trees.save_tree_with(folder, options, tree => {
+    for_each_sample(design, sample => outcomes.push(add_sample(edit tree, sample)))
+  })
+
+  outcomes
+}
+
+fn add_sample(edit tree: TreeWriter, sample: Sample) -> Outcome {
+  tree.add_folder(sample.name)
+  add_file(edit tree, "{sample.name}/points.csv", tables.points_csv(sample))
+  add_file(edit tree, "{sample.name}/struts.csv", tables.struts_csv(sample))
+  Outcome { name: sample.name, status: sample.block.status(), is_ready: sample.block.is_ready() }
+}
+
+fn add_file(edit tree: TreeWriter, name: Str, text: Str) {
+  tree.add_file(name, fill: add => add(text))
+}

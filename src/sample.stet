@@ -1,0 +1,26 @@
+// One test piece: a block with a thickness profile.
+import ./block { Block }
+import ./design { Design }
+import ./grid { Point }
+import ./support { Slope }
+import ./thickness { Diameter, Millimeters, Profile }
+
+pub data Sample { name: Text, design: read Design, block: read Block, profile: read Profile }
+
+// A family has a sample for every shape in every thickness. Only one block is in memory at a time.
+pub fn for_each_sample<E>(design: Design, visit: fn(Sample) fails E) {
+  for shape_name, shape in design.shapes {
+    block = Block(design.cell, shape, design.trim, Slope(design.min_angle))
+    for profile_name, profile in design.profiles {
+      visit(Sample { name: "{shape_name}_{profile_name}", design, block, profile })
+    }
+  }
+}
+
+pub fn Sample.height(self) -> grid.Length { @block.shape.bounds().height }
+
+pub fn Sample.diameter_at(self, point: Point) -> Diameter {
+  thickness.diameter_at(@profile, point.z, @height())
+}
+
+pub fn Sample.millimeters(self, grid_steps: Int) -> Millimeters { @design.grid_mm * grid_steps }
