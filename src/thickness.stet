@@ -4,6 +4,8 @@ import ./grid { Length }
 pub type Millimeters = Decimal(3)
 pub type Diameter = Millimeters where 0.001 <= it <= 1000
 
+pub fn to_float(length: Millimeters) -> F64 { F64(length.units) / 1000.0 }
+
 // The diameters at evenly spaced heights, with the first at the base and the last at the top.
 pub type Profile = List<Diameter> where it.size > 0, "needs at least one diameter"
 

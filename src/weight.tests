@@ -1,0 +1,52 @@
+import ./block { Block }
+import ./cell { Cell }
+import ./design
+import ./helpers { body_centered_cell, box, cube_cell, hut_design, strut }
+import ./shape { Shape }
+import ./support { Slope }
+import ./thickness { Profile }
+
+// The hut's design has a grid of 0.5 mm, and steel of 8 g/cm3.
+fn weigh(cell: Cell, shape: Shape, profile: Profile) -> Estimate {
+  hut = design.parse(hut_design)
+  block = Block(cell, shape, :cut, Slope(0))
+  estimate(Sample { name: "", design: hut, block, profile })
+}
+
+fn is_near(found: F64, expected: F64, tolerance: F64) -> Bool {
+  (found / expected - 1.0).abs() <= tolerance
+}
+
+test "a post weighs what a cylinder or a cut-off cone does" {
+  post = cube_cell(10, [strut((1, 1, 0), (1, 1, 10))])
+  cylinder = weigh(post, box(2, 2, 20), [2])
+  expect is_near(cylinder.volume_mm3, 10.0 * pi, 1e-9) and is_near(cylinder.grams, 0.08 * pi, 1e-9)
+  expect is_near(weigh(post, box(2, 2, 20), [4, 2]).volume_mm3, 70.0 * pi / 3.0, 1e-9)
+}
+
+test "half of a strut that lies on the base is in the build plate" {
+  rail = cube_cell(10, [strut((0, 1, 0), (10, 1, 0))])
+  expect is_near(weigh(rail, box(10, 2, 2), [2]).volume_mm3, 2.5 * pi, 0.01)
+}
+
+// Two cylinders of radius r that cross at right angles have 16 r^3 / 3 in common.
+test "the metal where struts cross is counted once" {
+  cross = cube_cell(10, [strut((5, 1, 0), (5, 1, 8)), strut((1, 1, 4), (9, 1, 4))])
+  expect is_near(weigh(cross, box(9, 2, 9), [2]).volume_mm3, 8.0 * pi - 16.0 / 3.0, 0.005)
+}
+
+// A cell of side a with struts of diameter d has a relative density of
+// sqrt(3) pi (d/a)^2 - 2 sqrt(6) (d/a)^3. Joints on the block's faces overlap a little less.
+test "a body-centered block has nearly the density of the endless lattice" {
+  density = 3.0.sqrt() * pi * 0.04 - 2.0 * 6.0.sqrt() * 0.008
+  expect is_near(
+    weigh(body_centered_cell(10), box(80, 80, 80), [1]).volume_mm3,
+    density * 64_000.0,
+    0.02,
+  )
+}
+
+test "an empty sample weighs nothing" {
+  floating = cube_cell(4, [strut((1, 1, 1), (1, 1, 3))])
+  expect weigh(floating, box(4, 4, 4), [1]) == Estimate { volume_mm3: 0.0, grams: 0.0 }
+}
