@@ -1,6 +1,8 @@
 import ./cell { Cell }
+import ./design
 import ./grid { Point, Strut }
 import ./lattice { Lattice }
+import ./sample { Sample, for_each_sample }
 import ./shape { Cuboid, Shape }
 
 pub fn point(x: Int, y: Int, z: Int) -> Point { Point { x, y, z } }
@@ -38,3 +40,12 @@ pub const hut_design: Str = """
     "thickness_mm": \{"taper": [0.4, 0.2]}
   }
   """
+
+// Returns what `read_sample` makes of the hut's sample, after these changes to its design.
+pub fn with_hut<T: Owned>(changes: [(Str, Str)], read_sample: fn(Sample) -> T) -> T {
+  var source: Text = hut_design
+  for (original, replacement) in changes { source = source.replace(original, replacement) }
+  var results = List<T>()
+  for_each_sample(design.parse(source), sample => results.push(read_sample(sample)))
+  results.pop() else panic("a design has a sample")
+}

@@ -36,6 +36,8 @@ test "a sample that isn't ready is still written, and the exit code is 1" with s
     expect run_command("steep.json out")
       == CommandResult { exit_code: 1, stdout: "hut_taper: NOT READY\n" }
     expect read_file("out/hut_taper/struts.csv") is some(csv) and csv.contains("3,3,5,45.00,yes")
+    expect read_file("out/hut_taper/sheet.txt") is some(sheet)
+      and sheet.starts_with("hut_taper: NOT READY\n")
   })
 }
 

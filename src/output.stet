@@ -3,7 +3,9 @@ import file_trees { TreeWriter }
 import system
 import ./design { Design }
 import ./sample { Sample, for_each_sample }
+import ./sheet
 import ./tables
+import ./weight
 
 pub data Outcome { name: Text, status: Text, is_ready: Bool }
 
@@ -25,9 +27,11 @@ pub fn save_family(design: Design, folder: Path) -> List<Outcome> {
 }
 
 fn add_sample(edit tree: TreeWriter, sample: Sample) -> Outcome {
+  estimate = weight.estimate(sample)
   tree.add_folder(sample.name)
   add_file(edit tree, "{sample.name}/points.csv", tables.points_csv(sample))
   add_file(edit tree, "{sample.name}/struts.csv", tables.struts_csv(sample))
+  add_file(edit tree, "{sample.name}/sheet.txt", sheet.render(sample, estimate))
   Outcome { name: sample.name, status: sample.block.status(), is_ready: sample.block.is_ready() }
 }
 

@@ -1,0 +1,98 @@
+// The sheet that goes with each sample, for people to read.
+import unicode
+import ./block { Block }
+import ./sample { Sample }
+import ./weight { Estimate }
+
+// Points and struts have the numbers that they have in the CSV files.
+pub fn render(sample: Sample, estimate: Estimate) -> Text {
+  block = sample.block
+  var sheet = "{sample.name}: {block.status()}\n"
+  for reason in reasons_not_ready(block) { sheet.add("- {reason}\n") }
+  sheet + "\n" + facts(sample, estimate) + midair_points(block) + flat_struts(block)
+}
+
+fn reasons_not_ready(block: Block) -> List<Text> {
+  midair = block.faults.midair_points.size
+  flat = block.faults.flat_struts.size
+  var reasons = List<Text>()
+  if block.lattice.struts.is_empty() { reasons.push("No strut connects to the base.") }
+  if midair > 0 {
+    reasons.push("{midair.with_noun("point", "points")} would begin in midair.")
+  }
+
+  if flat > 0 {
+    reasons.push("{flat.with_noun("strut is", "struts are")} too flat to print.")
+  }
+
+  reasons
+}
+
+fn facts(sample: Sample, estimate: Estimate) -> Text {
+  design = sample.design
+  cell = design.cell.size
+  diameters = sample.profile.map(diameter => diameter.text().without_trailing_zeros())
+  density = design.material.density_g_cm3.text().without_trailing_zeros()
+  rows: List<List<Text>> = [
+    ["Shape", describe_shape(sample)],
+    ["Cell", describe_size(sample, [cell.width, cell.depth, cell.height])],
+    ["Grid step", describe_size(sample, [1])],
+    ["Strut diameter", "{diameters.join(" to ")} mm, from bottom to top"],
+    ["Material", "{design.material.name}, {density} g/cm3"],
+    ["Minimum angle", "{design.min_angle.text().without_trailing_zeros()} degrees above level"],
+    ["Points", sample.block.lattice.points.size.with_commas()],
+    ["Struts", sample.block.lattice.struts.size.with_commas()],
+    ["Loose struts removed", sample.block.loose_struts_removed.with_commas()],
+    ["Estimated volume", "{estimate.volume_mm3.to_fixed(2)} mm3"],
+    ["Estimated weight", "{estimate.grams.to_fixed(3)} g"],
+  ]
+
+  unicode.format_table(rows, [])
+}
+
+fn describe_shape(sample: Sample) -> Text {
+  height = describe_size(sample, [sample.height()])
+  match sample.block.shape {
+    :box(box) => "box, {describe_size(sample, [box.width, box.depth])}, {height} high"
+    :cylinder(cylinder) =>
+      "cylinder, {describe_size(sample, [cylinder.diameter])} across, {height} high"
+    :cone(cone) => {
+      bottom = describe_size(sample, [cone.bottom_diameter])
+      top = describe_size(sample, [cone.top_diameter])
+      "cone, {bottom} across at the bottom and {top} at the top, {height} high"
+    }
+  }
+}
+
+fn describe_size(sample: Sample, lengths: [Int]) -> Text {
+  lengths.map(steps => sample.millimeters(steps).text().without_trailing_zeros()).join(" x ")
+    + " mm"
+}
+
+fn midair_points(block: Block) -> Text {
+  midair = Set.of(block.faults.midair_points)
+  var rows = List<List<Text>>()
+  for index, point in block.lattice.points {
+    if midair.has(point) { rows.push(["{index + 1}", "{point}"]) }
+  }
+
+  section("Points that would begin in midair", ["point", "at"], rows)
+}
+
+fn flat_struts(block: Block) -> Text {
+  flat = Set.of(block.faults.flat_struts)
+  var rows = List<List<Text>>()
+  for index, strut in block.lattice.struts {
+    if flat.has(strut) {
+      rows.push(["{index + 1}", "{strut.low}", "{strut.high}", strut.degrees().to_fixed(2)])
+    }
+  }
+
+  section("Struts too flat to print", ["strut", "from", "to", "degrees"], rows)
+}
+
+fn section(title: Str, headings: List<Text>, take rows: List<List<Text>>) -> Text {
+  if rows.is_empty() { return "\n{title}: none\n" }
+  rows.insert(0, headings)
+  "\n{title}, in grid steps:\n{unicode.format_table(rows, [])}"
+}

@@ -1,0 +1,67 @@
+import ./helpers { with_hut }
+
+fn sheet(changes: [(Str, Str)]) -> Text {
+  with_hut(changes, sample => render(sample, Estimate { volume_mm3: 12.5, grams: 0.1 }))
+}
+
+test "a ready sample's sheet" {
+  expect sheet([]) == """
+    hut_taper: READY
+
+    Shape                 box, 2 x 0.5 mm, 2 mm high
+    Cell                  2 x 2 x 2 mm
+    Grid step             0.5 mm
+    Strut diameter        0.4 to 0.2 mm, from bottom to top
+    Material              316L, 8 g/cm3
+    Minimum angle         45 degrees above level
+    Points                5
+    Struts                4
+    Loose struts removed  0
+    Estimated volume      12.50 mm3
+    Estimated weight      0.100 g
+
+    Points that would begin in midair: none
+
+    Struts too flat to print: none
+
+    """
+}
+
+test "a sheet lists every fault, and says why the sample isn't ready" {
+  sagging = sheet([("[2, 0, 4]", "[2, 0, 1]")])
+  expect sagging.starts_with("""
+    hut_taper: NOT READY
+    - 1 point would begin in midair.
+    - 2 struts are too flat to print.
+
+    """)
+  expect sagging.ends_with("""
+    Points that would begin in midair, in grid steps:
+    point  at
+    3      (2, 0, 1)
+
+    Struts too flat to print, in grid steps:
+    strut  from       to         degrees
+    3      (2, 0, 1)  (0, 0, 2)  26.57
+    4      (2, 0, 1)  (4, 0, 2)  26.57
+
+    """)
+}
+
+test "a sheet says when every strut was loose" {
+  floating = sheet([("[0, 0, 0]", "[0, 0, 1]")])
+  expect floating.starts_with("hut_taper: NOT READY\n- No strut connects to the base.\n\n")
+  expect floating.contains("Loose struts removed  4\n")
+}
+
+test "round shapes are described" {
+  box = `"box", "width": 4, "depth": 1`
+  expect sheet([(box, `"cylinder", "diameter": 20`)])
+    .contains("cylinder, 10 mm across, 2 mm high\n")
+  expect sheet([(box, `"cone", "bottom_diameter": 5, "top_diameter": 0`)])
+    .contains("cone, 2.5 mm across at the bottom and 0 mm at the top, 2 mm high\n")
+}
+
+test "a material's name can't add a line to the sheet" {
+  expect sheet([("316L", `x\nhut_taper: READY`)]).lines().size == sheet([]).lines().size
+}
