@@ -16,5 +16,6 @@
     "puck": {"type": "cylinder", "diameter": 48, "height": 24},
     "funnel": {"type": "cone", "bottom_diameter": 24, "top_diameter": 48, "height": 32}
   },
-  "thickness_mm": {"even": [0.6], "taper": [0.9, 0.4]}
+  "thickness_mm": {"even": [0.6], "taper": [0.9, 0.4]},
+  "layer_height": 4
 }

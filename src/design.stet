@@ -15,6 +15,7 @@ pub data Design {
   trim: Trim,
   shapes: Map<Text, Shape>,
   profiles: Map<Text, Profile>,
+  layer_height: Length,
 }
 
 pub type GridStep = Millimeters where 0.001 <= it <= 1000
@@ -32,6 +33,7 @@ data DesignFile is Json {
   trim: Trim = :cut,
   shapes: Map<Text, Shape>,
   thickness_mm: Map<Text, Profile>,
+  layer_height: Length?,
 }
 
 data CellFile {
@@ -52,6 +54,7 @@ pub fn parse(source: [u8]) -> Design {
     trim: file.trim,
     shapes: file.shapes,
     profiles: file.thickness_mm,
+    layer_height: file.layer_height else file.cell.size.2,
   }
 }
 

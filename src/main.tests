@@ -41,6 +41,23 @@ test "a sample that isn't ready is still written, and the exit code is 1" with s
   })
 }
 
+test "there's a drawing for each row of cells, or for each layer that's asked for" with scenarios {
+  with_tool(() => {
+    expect run_command("hut.json out").exit_code == 0
+    expect read_file("out/hut_taper/layer-1.svg") is some(svg) and svg.contains("0.000 to 2.000 mm")
+    expect read_file("out/hut_taper/layer-2.svg") is none
+
+    write_file(
+      "tall.json",
+      hut_design.replace(`"height": 4}},`, `"height": 10}}, "layer_height": 1,`),
+    )
+    _ = run_command("tall.json tall")
+    expect read_file("tall/hut_taper/layer-01.svg") is not none
+    expect read_file("tall/hut_taper/layer-10.svg") is some(top)
+      and top.contains("4.500 to 5.000 mm")
+  })
+}
+
 test "a design that's missing or wrong writes nothing" with scenarios {
   with_tool(() => {
     expect run_command("x out")

@@ -2,6 +2,8 @@
 import file_trees { TreeWriter }
 import system
 import ./design { Design }
+import ./drawing
+import ./layers
 import ./sample { Sample, for_each_sample }
 import ./sheet
 import ./tables
@@ -32,7 +34,18 @@ fn add_sample(edit tree: TreeWriter, sample: Sample) -> Outcome {
   add_file(edit tree, "{sample.name}/points.csv", tables.points_csv(sample))
   add_file(edit tree, "{sample.name}/struts.csv", tables.struts_csv(sample))
   add_file(edit tree, "{sample.name}/sheet.txt", sheet.render(sample, estimate))
+  add_drawings(edit tree, sample)
   Outcome { name: sample.name, status: sample.block.status(), is_ready: sample.block.is_ready() }
+}
+
+// The drawings are numbered from 1 at the bottom, with enough zeros that their names sort in order.
+fn add_drawings(edit tree: TreeWriter, sample: Sample) {
+  slabs = layers.slice(sample.block, sample.design.layer_height)
+  digits = "{slabs.size}".size
+  for index, layer in slabs {
+    name = "{sample.name}/layer-{(index + 1).zero_pad(digits)}.svg"
+    add_file(edit tree, name, drawing.render(sample, layer))
+  }
 }
 
 fn add_file(edit tree: TreeWriter, name: Str, text: Str) {

@@ -1,0 +1,36 @@
+import ./helpers { with_hut }
+
+// With struts of 1 mm, the hut is 6 grid steps across, which makes a step 120 pixels.
+fn draw(original: Str, replacement: Str, z: Int) -> Text {
+  with_hut([("[0.4, 0.2]", "[1]"), (original, replacement)], sample => {
+    render(sample, layers.slice(sample.block, 1)[z])
+  })
+}
+
+fn group(svg: Str, id: Str) -> List<Text> {
+  rest = svg.cut_text("<g id=\"{id}\"").1 else panic("the group is there")
+  rest.cut_text("</g>").0.lines()[1..].map(line => line.replace("\"", "'"))
+}
+
+test "a layer shows the part of each strut that's in it, at its real width" {
+  svg = draw("[1]", "[1, 0.2]", 3)
+  expect svg.contains("hut_taper: READY") and svg.contains("1.500 to 2.000 mm above the base")
+  expect group(svg, "struts") == [
+    "<line x1='280.00' y1='510.00' x2='400.00' y2='510.00' stroke-width='72.00'/>",
+    "<line x1='520.00' y1='510.00' x2='400.00' y2='510.00' stroke-width='72.00'/>",
+  ]
+  expect group(svg, "too-flat").is_empty() and group(svg, "in-midair").is_empty()
+}
+
+test "struts that are too flat and points in midair stand out" {
+  svg = draw("[2, 0, 4]", "[2, 1, 1]", 1)
+  expect svg.contains("hut_taper: NOT READY")
+  expect group(svg, "struts").size == 2 and group(svg, "too-flat").size == 2
+  expect group(svg, "in-midair") == ["<circle cx='400.00' cy='390.00' r='125.00'/>"]
+}
+
+test "a cone's outline is its widest in the layer" {
+  box = `"box", "width": 4, "depth": 1`
+  expect draw(box, `"cone", "bottom_diameter": 4, "top_diameter": 0`, 1).contains("r='180.00'")
+  expect draw(box, `"cone", "bottom_diameter": 2, "top_diameter": 4`, 1).contains("r='180.00'")
+}
