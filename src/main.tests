@@ -1,5 +1,7 @@
 // These tests run the real main on a simulated machine.
-import server/scenarios { CommandResult, check_all_or_nothing, read_file, run_command, write_file }
+import server/scenarios {
+  CommandResult, check_all_or_nothing, check_concurrent, read_file, run_command, write_file,
+}
 import ./helpers { hut_design }
 
 fn with_tool(scene: fn()) {
@@ -83,4 +85,20 @@ test "a folder that's in use is left alone" with scenarios {
 
 test "whatever fails, the family is written whole or not at all" with scenarios {
   with_tool(() => check_all_or_nothing("hut.json out"))
+}
+
+test "two runs into one folder never mix their files" with scenarios {
+  with_tool(() => check_concurrent("hut.json out", "steep.json out", busy: ["in progress"]))
+}
+
+test "a damaged design is refused or built, and never crashes" (position: u16, new_byte: u8?)
+    with scenarios {
+  var source = copy hut_design.bytes
+  index = Int(position) % source.size
+  if new_byte is some(byte) { source[index] = byte } else { source.truncate(index) }
+  with_tool(() => {
+    write_file("damaged.json", source)
+    outcome = run_command("damaged.json out")
+    expect outcome.exit_code <= 2 and (outcome.exit_code == 2) == outcome.stdout.is_empty()
+  })
 }
