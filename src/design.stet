@@ -76,7 +76,7 @@ fn check_names(place: Str, names: [Text]) {
 
 // A sample's folder is named SHAPE_THICKNESS. With no underscores or capitals in either part, two
 // samples can't get the same folder, even on a disk that ignores case.
-pub fn is_name(text: Str) -> Bool {
+fn is_name(text: Str) -> Bool {
   not text.is_empty() and text.bytes.all(byte => byte is 'a'..='z' | '0'..='9' | '-')
 }
 

@@ -27,7 +27,8 @@ fn read_design(file: cli.File) -> Design {
 fn run(options: Options) -> Bool {
   family = read_design(options.design)
   outcomes = output.save_family(family, options.folder.path()) catch e {
-    fail Failure.write_failed("can't write {options.folder.text()}: {e}")
+    advice = if e.code == "exists" { ". Name a new or empty folder" } else { "" }
+    fail Failure.write_failed("can't write {options.folder.text()}: {e}{advice}")
   }
 
   for outcome in outcomes { Console.print("{outcome.name}: {outcome.status}") }

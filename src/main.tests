@@ -77,8 +77,11 @@ test "a design that's missing or wrong writes nothing" with scenarios {
 test "a folder that's in use is left alone" with scenarios {
   with_tool(() => {
     write_file("out/results.txt", "crushed at 4 kN")
-    expect run_command("hut.json out")
-      == CommandResult { exit_code: 3, stderr: "lattice: can't write out: it already exists\n" }
+    expect run_command("hut.json out") == CommandResult {
+      exit_code: 3,
+      stderr: "lattice: can't write out: it already exists. Name a new or empty folder\n",
+    }
+
     expect read_file("out/results.txt") == "crushed at 4 kN"
   })
 }
