@@ -14,3 +14,18 @@
 4. A sample with a point that would begin in midair is never marked ready.
 5. Every strut that's too flat to print is on the sample's sheet, and that sample isn't marked ready.
 6. A run never leaves me half a family, or new files mixed with old ones, and never deletes a file of mine.
+
+## Other rules
+
+- The pattern starts with a cell's corner at the corner of the box around the shape, and repeats in every direction. So a strut on one face of the cell also appears on the opposite face of the block.
+- A point on the boundary is inside. Trimming goes by a strut's center line, so its metal can stick out by its radius.
+- Struts are split and joined wherever they meet at a grid point, even partway along. Those that cross between grid points, or touch only because of their thickness, don't count as joined.
+- Cutting removes a strut that has fewer than two grid points inside the shape.
+- A point that no strut uses is left out.
+- Separate pieces are all kept if each stands on the base.
+- A strut that lies on the base is never too flat, and nor is one at exactly the minimum angle.
+- A level strut doesn't support a point, even if the minimum angle is 0.
+- Diameters are set at points, so a waist that falls partway along a strut doesn't narrow it.
+- The weight counts metal once where struts share a joint, and leaves out what's below the base. Struts so thick that they overlap without sharing a joint make it too high.
+- The same design always gives the same files.
+- The output folder's parent has to exist, and the folder can't be given as `.`.
