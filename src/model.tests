@@ -9,6 +9,8 @@ type BlockSide = Int where 1 <= it <= 6
 type Tick = Int where 0 <= it <= 4
 type Form = box | cylinder | cone
 type Limit = level | diagonal | upright
+type Micrometers = Int where 1 <= it <= 1_000_000
+type Diameters = List<Micrometers> where 1 <= it.size <= 4
 
 pub type Case {
   cell: (CellSide, CellSide, CellSide),
@@ -17,6 +19,8 @@ pub type Case {
   sides: (BlockSide, BlockSide, BlockSide),
   drops: Bool,
   limit: Limit,
+  grid: Micrometers,
+  diameters: Diameters,
 }
 
 pub fn Case.bars(self) -> List<Bar> {
@@ -42,12 +46,37 @@ pub fn Case.source(self) -> Text {
   }
 
   """
-    \{"grid_mm": 1, "material": \{"name": "", "density_g_cm3": 1}, "thickness_mm": \{"t": [1]},
+    \{"grid_mm": {thousandths(@grid)}, "material": \{"name": "", "density_g_cm3": 1},
+    "thickness_mm": \{"t": [{@diameters.map(diameter => thousandths(diameter)).join(", ")}]},
     "min_angle_degrees": {45 * Int(@limit)}, "trim": "{if @drops { "drop" } else { "cut" }}",
     "shapes": \{"s": \{"type": "{@form.name}", {shape}, "height": {height}}},
     "cell": \{"size": [{@cell.0}, {@cell.1}, {@cell.2}],
     "points": \{{points.join(", ")}}, "struts": [{struts.join(", ")}]}}
     """
+}
+
+fn thousandths(count: Int) -> Text { "{count / 1000}.{(count % 1000).zero_pad(3)}" }
+
+pub fn Case.millimeters(self, steps: Int) -> Text { thousandths(steps * @grid) }
+
+// In millimeters, before rounding. Each given diameter counts for less the further away it is.
+pub fn Case.diameter(self, spot: Spot) -> F64 {
+  position = F64(spot.2) / F64(@sides.2) * F64(@diameters.size - 1)
+  var micrometers = 0.0
+  for index, given in @diameters {
+    micrometers += F64(given) * max(1.0 - (position - F64(index)).abs(), 0.0)
+  }
+
+  micrometers / 1000.0
+}
+
+fn length_in_steps(bar: Bar) -> F64 {
+  (a, b) = bar
+  F64((a.0 - b.0).pow(2) + (a.1 - b.1).pow(2) + (a.2 - b.2).pow(2)).sqrt()
+}
+
+pub fn degrees(bar: Bar) -> F64 {
+  (F64((bar.0.2 - bar.1.2).abs()) / length_in_steps(bar)).asin().to_degrees()
 }
 
 fn Case.has_inside(self, spot: Spot) -> Bool {

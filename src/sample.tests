@@ -10,6 +10,13 @@ fn rows(csv: Str) -> List<List<Text>> {
 
 fn number(cell: Str) -> Int { cell.to_int() else panic("a whole number") }
 
+// Whether the text is the exact value, rounded to that many places.
+fn is_rounded(text: Str, exact: F64, places: Int) -> Bool {
+  text.cut('.').1?.size == places
+    and text.to_float() is some(written)
+    and (written - exact).abs() * 10.0.powi(places) <= 0.500_001
+}
+
 test "the files agree with a plain model" (case: Case) {
   if case.bars().is_empty() { return }
   trimmed = case.trimmed_bars()
@@ -23,6 +30,8 @@ test "the files agree with a plain model" (case: Case) {
     for row in rows(tables.points_csv(sample)) {
       spot = (number(row[1]), number(row[2]), number(row[3]))
       expect not written.has(row[0]) and (row[8] == "yes") == is_in_midair(spot, bars)
+      expect row[4..7] == [spot.0, spot.1, spot.2].map(steps => case.millimeters(steps))
+      expect is_rounded(row[7], case.diameter(spot), places: 3)
       written[row[0]] = spot
     }
 
@@ -30,6 +39,7 @@ test "the files agree with a plain model" (case: Case) {
     var written_bars = List<Bar>()
     for row in rows(tables.struts_csv(sample)) {
       (a, b) = (written[row[1]], written[row[2]])
+      expect is_rounded(row[3], model.degrees((a, b)), places: 2)
       expect (row[4] == "yes") == case.is_too_flat((a, b))
       written_bars.push(if a < b { (a, b) } else { (b, a) })
     }
