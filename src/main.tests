@@ -3,6 +3,7 @@ import server/scenarios {
   CommandResult, check_all_or_nothing, check_concurrent, read_file, run_command, write_file,
 }
 import ./helpers { hut_design }
+import ./model { Expected, Family }
 
 fn with_tool(scene: fn()) {
   steep = hut_design.replace("45", "50")
@@ -40,6 +41,30 @@ test "a sample that isn't ready is still written, and the exit code is 1" with s
     expect read_file("out/hut_taper/struts.csv") is some(csv) and csv.contains("3,3,5,45.00,yes")
     expect read_file("out/hut_taper/sheet.txt") is some(sheet)
       and sheet.starts_with("hut_taper: NOT READY\n")
+  })
+}
+
+fn written(path: Str) -> Text { read_file(path) else panic("the file was written") }
+
+test "a whole family agrees with a plain model" (family: Family) with scenarios {
+  if family.settings.bars().is_empty() { return }
+  with_tool(() => {
+    write_file("family.json", family.source())
+    outcome = run_command("family.json out")
+    var verdicts = "", exit_code = 0
+    for case in family.cases() {
+      expected = Expected(case)
+      expected.compare(
+        written("out/{case.name}/points.csv"),
+        written("out/{case.name}/struts.csv"),
+        written("out/{case.name}/sheet.txt"),
+      )
+
+      verdicts.add("{expected.verdict()}\n")
+      if not expected.is_ready() { exit_code = 1 }
+    }
+
+    expect outcome == CommandResult { exit_code, stdout: verdicts }
   })
 }
 

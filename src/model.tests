@@ -1,8 +1,8 @@
 // A slow model of the spec, for generated designs. It lays out the whole pattern at once, and
 // shares no code with the program.
 
-pub type Spot = (Int, Int, Int)
-pub type Bar = (Spot, Spot)
+type Spot = (Int, Int, Int)
+type Bar = (Spot, Spot)
 
 type CellSide = Int where 1 <= it <= 4
 type BlockSide = Int where 1 <= it <= 6
@@ -10,58 +10,91 @@ type Tick = Int where 0 <= it <= 4
 type Form = box | cylinder | cone
 type Limit = level | diagonal | upright
 type Micrometers = Int where 1 <= it <= 1_000_000
-type Diameters = List<Micrometers> where 1 <= it.size <= 4
+pub type Diameters = List<Micrometers> where 1 <= it.size <= 4
 
-pub type Case {
+type Density = Int where 1 <= it <= 25_000  // This is in milligrams per cm3.
+
+// What all the samples of a family have in common.
+pub data Settings {
   cell: (CellSide, CellSide, CellSide),
   ends: [((Tick, Tick, Tick), (Tick, Tick, Tick)); 5],
-  form: Form,
-  sides: (BlockSide, BlockSide, BlockSide),
   drops: Bool,
   limit: Limit,
   grid: Micrometers,
-  diameters: Diameters,
+  density: Density,
 }
 
-pub fn Case.bars(self) -> List<Bar> {
+pub data Solid { form: Form, sides: (BlockSide, BlockSide, BlockSide) }
+
+type Solids = List<Solid> where 1 <= it.size <= 3
+type Profiles = List<Diameters> where 1 <= it.size <= 2
+
+pub data Family { settings: Settings, solids: Solids, profiles: Profiles }
+
+// One sample of a family.
+pub data Case { name: Text, settings: Settings, solid: Solid, diameters: Diameters }
+
+pub fn Settings.bars(self) -> List<Bar> {
   @ends.map(((a, b)) => (@in_cell(a), @in_cell(b))).filter(((a, b)) => a != b)
 }
 
-fn Case.in_cell(self, spot: Spot) -> Spot {
+fn Settings.in_cell(self, spot: Spot) -> Spot {
   (spot.0 % (@cell.0 + 1), spot.1 % (@cell.1 + 1), spot.2 % (@cell.2 + 1))
 }
 
-pub fn Case.source(self) -> Text {
+pub fn Family.cases(self) -> List<Case> {
+  var cases = List<Case>()
+  for s, solid in @solids {
+    for t, diameters in @profiles {
+      cases.push(Case { name: "s{s}_t{t}", settings: @settings, solid, diameters })
+    }
+  }
+
+  cases
+}
+
+pub fn Family.source(self) -> Text {
   var points = List<Text>(), struts = List<Text>()
-  for i, (a, b) in @bars() {
+  for i, (a, b) in @settings.bars() {
     points.push("\"a{i}\": [{a.0}, {a.1}, {a.2}], \"b{i}\": [{b.0}, {b.1}, {b.2}]")
     struts.push("[\"a{i}\", \"b{i}\"]")
   }
 
+  var shapes = List<Text>(), profiles = List<Text>()
+  for s, solid in @solids { shapes.push("\"s{s}\": {solid.source()}") }
+  for t, diameters in @profiles {
+    profiles.push("\"t{t}\": [{diameters.map(diameter => thousandths(diameter)).join(", ")}]")
+  }
+
+  Settings { cell, drops, limit, grid, density, .. } = @settings
+  """
+    \{"grid_mm": {thousandths(grid)},
+    "material": \{"name": "", "density_g_cm3": {thousandths(density)}},
+    "min_angle_degrees": {45 * Int(limit)}, "trim": "{if drops { "drop" } else { "cut" }}",
+    "shapes": \{{shapes.join(", ")}}, "thickness_mm": \{{profiles.join(", ")}},
+    "cell": \{"size": [{cell.0}, {cell.1}, {cell.2}],
+    "points": \{{points.join(", ")}}, "struts": [{struts.join(", ")}]}}
+    """
+}
+
+fn Solid.source(self) -> Text {
   (a, b, height) = @sides
-  shape = match @form {
+  across = match @form {
     :box => "\"width\": {a}, \"depth\": {b}"
     :cylinder => "\"diameter\": {a}"
     :cone => "\"bottom_diameter\": {a}, \"top_diameter\": {b - 1}"
   }
 
-  """
-    \{"grid_mm": {thousandths(@grid)}, "material": \{"name": "", "density_g_cm3": 1},
-    "thickness_mm": \{"t": [{@diameters.map(diameter => thousandths(diameter)).join(", ")}]},
-    "min_angle_degrees": {45 * Int(@limit)}, "trim": "{if @drops { "drop" } else { "cut" }}",
-    "shapes": \{"s": \{"type": "{@form.name}", {shape}, "height": {height}}},
-    "cell": \{"size": [{@cell.0}, {@cell.1}, {@cell.2}],
-    "points": \{{points.join(", ")}}, "struts": [{struts.join(", ")}]}}
-    """
+  "\{\"type\": \"{@form.name}\", {across}, \"height\": {height}}"
 }
 
 fn thousandths(count: Int) -> Text { "{count / 1000}.{(count % 1000).zero_pad(3)}" }
 
-pub fn Case.millimeters(self, steps: Int) -> Text { thousandths(steps * @grid) }
+fn Case.millimeters(self, steps: Int) -> Text { thousandths(steps * @settings.grid) }
 
 // In millimeters, before rounding. Each given diameter counts for less the further away it is.
-pub fn Case.diameter(self, spot: Spot) -> F64 {
-  position = F64(spot.2) / F64(@sides.2) * F64(@diameters.size - 1)
+fn Case.diameter(self, spot: Spot) -> F64 {
+  position = F64(spot.2) / F64(@solid.sides.2) * F64(@diameters.size - 1)
   var micrometers = 0.0
   for index, given in @diameters {
     micrometers += F64(given) * max(1.0 - (position - F64(index)).abs(), 0.0)
@@ -75,11 +108,11 @@ fn length_in_steps(bar: Bar) -> F64 {
   F64((a.0 - b.0).pow(2) + (a.1 - b.1).pow(2) + (a.2 - b.2).pow(2)).sqrt()
 }
 
-pub fn degrees(bar: Bar) -> F64 {
+fn degrees(bar: Bar) -> F64 {
   (F64((bar.0.2 - bar.1.2).abs()) / length_in_steps(bar)).asin().to_degrees()
 }
 
-fn Case.has_inside(self, spot: Spot) -> Bool {
+fn Solid.has_inside(self, spot: Spot) -> Bool {
   (x, y, z) = spot
   (a, b, height) = @sides
   if z < 0 or z > height { return false }
@@ -105,7 +138,7 @@ fn spots_on(bar: Bar) -> List<Spot> {
 }
 
 // Each strut of the pattern, as its grid points, for well beyond the largest block.
-fn Case.pattern(self) -> List<List<Spot>> {
+fn Settings.pattern(self) -> List<List<Spot>> {
   in_cell = @bars().map(bar => spots_on(bar).sorted())
   var lines = List<List<Spot>>()
   for x in -2 * @cell.0..=10 by @cell.0 {
@@ -121,8 +154,8 @@ fn Case.pattern(self) -> List<List<Spot>> {
   lines
 }
 
-pub fn Case.trimmed_bars(self) -> Set<Bar> {
-  lines = @pattern()
+fn Case.trimmed_bars(self) -> Set<Bar> {
+  lines = @settings.pattern()
   var joints = Set<Spot>(), directions = Map<Spot, Spot>()
   for line in lines {
     joints.extend([line[0], line[line.size - 1]])
@@ -138,8 +171,8 @@ pub fn Case.trimmed_bars(self) -> Set<Bar> {
     var start = 0
     for end in 1..line.size {
       if not joints.has(line[end]) { continue }
-      inside = line[start..=end].filter(spot => @has_inside(spot))
-      if inside.size > (if @drops { end - start } else { 1 }) {
+      inside = line[start..=end].filter(spot => @solid.has_inside(spot))
+      if inside.size > (if @settings.drops { end - start } else { 1 }) {
         bars.add((inside[0], inside[inside.size - 1]))
       }
 
@@ -150,7 +183,7 @@ pub fn Case.trimmed_bars(self) -> Set<Bar> {
   bars
 }
 
-pub fn connected_to_base(bars: Set<Bar>) -> List<Bar> {
+fn connected_to_base(bars: Set<Bar>) -> List<Bar> {
   var reached = Set<Spot>()
   loop {
     kept = bars.keys().filter(((a, b)) => a.2 == 0 or b.2 == 0 or reached.has(a) or reached.has(b))
@@ -160,17 +193,97 @@ pub fn connected_to_base(bars: Set<Bar>) -> List<Bar> {
   }
 }
 
-pub fn Case.is_too_flat(self, bar: Bar) -> Bool {
+fn Case.is_too_flat(self, bar: Bar) -> Bool {
   (a, b) = bar
   if a.2 == 0 and b.2 == 0 { return false }
   run_squared = (a.0 - b.0).pow(2) + (a.1 - b.1).pow(2)
-  match @limit {
+  match @settings.limit {
     :level => false
     :diagonal => (a.2 - b.2).pow(2) < run_squared
     :upright => run_squared > 0
   }
 }
 
-pub fn is_in_midair(spot: Spot, bars: [Bar]) -> Bool {
+fn is_in_midair(spot: Spot, bars: [Bar]) -> Bool {
   spot.2 > 0 and not bars.any(((a, b)) => (a == spot and b.2 < a.2) or (b == spot and a.2 < b.2))
+}
+
+// What the model says that a sample holds.
+pub type Expected {
+  case: Case,
+  bars: List<Bar>,
+  spots: List<Spot>,
+  midair: List<Spot>,
+  flat: List<Bar>,
+  loose_count: Int,
+}
+
+pub fn Expected.new(case: Case) -> Expected {
+  trimmed = case.trimmed_bars()
+  bars = connected_to_base(trimmed)
+  spots = Set.of(bars.flat_map(((a, b)) => [a, b])).keys().sorted()
+  Expected {
+    midair: spots.filter(spot => is_in_midair(spot, bars)),
+    flat: bars.filter(bar => case.is_too_flat(bar)),
+    loose_count: trimmed.size - bars.size,
+    case,
+    bars,
+    spots,
+  }
+}
+
+pub fn Expected.is_ready(self) -> Bool {
+  not @bars.is_empty() and @midair.is_empty() and @flat.is_empty()
+}
+
+pub fn Expected.verdict(self) -> Text {
+  "{@case.name}: {if @is_ready() { "READY" } else { "NOT READY" }}"
+}
+
+// Compares every column of the two CSV files, and the sheet's verdict, counts and lists of faults.
+pub fn Expected.compare(self, points_csv: Str, struts_csv: Str, sheet: Str) {
+  var written = Map<Text, Spot>(), midair_rows = List<Text>()
+  for index, row in rows(points_csv) {
+    spot = (number(row[1]), number(row[2]), number(row[3]))
+    expect row.size == 9 and number(row[0]) == index + 1
+    expect row[4..7] == [spot.0, spot.1, spot.2].map(steps => @case.millimeters(steps))
+    expect is_rounded(row[7], @case.diameter(spot), places: 3)
+    expect row[8] == if @midair.has(spot) { "yes" } else { "no" }
+    written[row[0]] = spot
+    if @midair.has(spot) { midair_rows.push("{row[0]} {spot}") }
+  }
+
+  expect written.values().sorted() == @spots
+  var written_bars = List<Bar>(), flat_rows = List<Text>()
+  for index, row in rows(struts_csv) {
+    (a, b) = (written[row[1]], written[row[2]])
+    expect row.size == 5 and number(row[0]) == index + 1
+    expect is_rounded(row[3], degrees((a, b)), places: 2)
+    expect row[4] == if @case.is_too_flat((a, b)) { "yes" } else { "no" }
+    written_bars.push(if a < b { (a, b) } else { (b, a) })
+    if @case.is_too_flat((a, b)) { flat_rows.push("{row[0]} {a} {b} {row[3]}") }
+  }
+
+  expect written_bars.sorted() == @bars
+
+  lines = sheet.lines().map(line => line.words().list().join(" "))
+  expect lines[0] == @verdict()
+  expect lines.has("Points {@spots.size.with_commas()}")
+  expect lines.has("Struts {@bars.size.with_commas()}")
+  expect lines.has("Loose struts removed {@loose_count.with_commas()}")
+  expect lines.filter(line => line.count("(") == 1) == midair_rows
+  expect lines.filter(line => line.count("(") == 2) == flat_rows
+}
+
+fn rows(csv: Str) -> List<List<Text>> {
+  csv.lines()[1..].map(line => line.split(',').map(cell => "{cell}"))
+}
+
+fn number(cell: Str) -> Int { cell.to_int() else panic("a whole number") }
+
+// Whether the text is the exact value, rounded to that many places.
+fn is_rounded(text: Str, exact: F64, places: Int) -> Bool {
+  text.cut('.').1?.size == places
+    and text.to_float() is some(written)
+    and (written - exact).abs() * 10.0.powi(places) <= 0.500_001
 }
