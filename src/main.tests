@@ -60,11 +60,44 @@ test "a whole family agrees with a plain model" (family: Family) with scenarios 
         written("out/{case.name}/sheet.txt"),
       )
 
+      expected.compare_estimate(written("out/{case.name}/sheet.txt"))
       verdicts.add("{expected.verdict()}\n")
       if not expected.is_ready() { exit_code = 1 }
     }
 
     expect outcome == CommandResult { exit_code, stdout: verdicts }
+  })
+}
+
+// A post of 4 mm has a volume of pi d^2, or pi (D^2 + D d + d^2) / 3 if it tapers.
+test "each sample's sheet has its own volume and weight" with scenarios {
+  posts = hut_design
+    .replace(`, ["left", "ridge"], ["ridge", "right"]`, "")
+    .replace("[0, 0, 2]", "[0, 0, 4]")
+    .replace(`"grid_mm": 0.5`, `"grid_mm": 1`)
+    .replace(`"hut":`, `"one": {"type": "box", "width": 1, "depth": 1, "height": 4}, "two":`)
+    .replace(`"taper": [0.4, 0.2]`, `"even": [2], "taper": [4, 2]`)
+  with_tool(() => {
+    write_file("posts.json", posts)
+    expect run_command("posts.json out").exit_code == 0
+    for (name, volume, weight) in [
+      ("one_even", "12.57", "0.101"),
+      ("one_taper", "29.32", "0.235"),
+      ("two_even", "25.13", "0.201"),
+      ("two_taper", "58.64", "0.469"),
+    ] {
+      expect written("out/{name}/sheet.txt")
+        .contains("Estimated volume      {volume} mm3\nEstimated weight      {weight} g\n")
+    }
+  })
+}
+
+test "the same design always gives the same files" with scenarios {
+  with_tool(() => {
+    expect run_command("hut.json first") == run_command("hut.json second")
+    for name in ["points.csv", "struts.csv", "sheet.txt", "layer-1.svg"] {
+      expect written("first/hut_taper/{name}") == written("second/hut_taper/{name}")
+    }
   })
 }
 

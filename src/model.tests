@@ -1,5 +1,6 @@
 // A slow model of the spec, for generated designs. It lays out the whole pattern at once, and
 // shares no code with the program.
+import math { pi }
 
 type Spot = (Int, Int, Int)
 type Bar = (Spot, Spot)
@@ -273,6 +274,28 @@ pub fn Expected.compare(self, points_csv: Str, struts_csv: Str, sheet: Str) {
   expect lines.has("Loose struts removed {@loose_count.with_commas()}")
   expect lines.filter(line => line.count("(") == 1) == midair_rows
   expect lines.filter(line => line.count("(") == 2) == flat_rows
+}
+
+// The weight is the volume times the density. The volume is at most that of all the rods.
+pub fn Expected.compare_estimate(self, sheet: Str) {
+  volume = figure(sheet, "Estimated volume")
+  grams_per_mm3 = F64(@case.settings.density) / 1e6
+  expect (figure(sheet, "Estimated weight") - volume * grams_per_mm3).abs()
+    <= 0.0005 + 0.005 * grams_per_mm3 + volume * 1e-12
+
+  var all_rods = 0.0
+  for (a, b) in @bars {
+    (from, to) = (@case.diameter(a) + 0.0005, @case.diameter(b) + 0.0005)  // These may round up.
+    length = length_in_steps((a, b)) * F64(@case.settings.grid) / 1000.0
+    all_rods += pi * length * (from * from + from * to + to * to) / 12.0
+  }
+
+  expect 0.0 <= volume <= all_rods * (1.0 + 1e-9) + 0.005
+}
+
+fn figure(sheet: Str, label: Str) -> F64 {
+  after = sheet.cut_text(label).1 else panic("the sheet has that line")
+  after.words().first()?.to_float() else panic("a number follows the label")
 }
 
 fn rows(csv: Str) -> List<List<Text>> {
