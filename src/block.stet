@@ -57,5 +57,7 @@ pub fn Block.is_ready(self) -> Bool {
 
 // The words that mark a sample, wherever it's reported.
 pub fn Block.status(self) -> Str {
+  claim (result == "READY") == @is_ready()
+
   if @is_ready() { "READY" } else { "NOT READY" }
 }

@@ -40,6 +40,11 @@ fn report_error(exit_code: u8, message: Str) -> u8 {
 }
 
 fn main() -> u8 {
+  // It never exits with 0 after writing a sample that isn't ready.
+  claim if result == 0 {
+    every output.add_sample(_, sample) returned _ { sample.block.is_ready() }
+  }
+
   options = cli.read<Options>("lattice") catch e { return cli.report(e) }
   all_ready = run(options) catch failure {
     return match failure {

@@ -44,6 +44,27 @@ test "a sample that isn't ready is still written, and the exit code is 1" with s
   })
 }
 
+test "one sample in midair makes the exit code 1, wherever it is in the family" with scenarios {
+  // At a width of 3, the roof's right half is cut back to a stub that hangs from the ridge.
+  stubbed = each(0..3)
+  shapes = List.filled_by(3, index => {
+    width = if index == stubbed { 3 } else { 4 }
+    "\"s{index}\": \{\"type\": \"box\", \"width\": {width}, \"depth\": 1, \"height\": 4}"
+  })
+
+  verdicts = List.filled_by(3, index => {
+    "s{index}_taper: {if index == stubbed { "NOT READY" } else { "READY" }}\n"
+  })
+
+  hut = `"hut": {"type": "box", "width": 4, "depth": 1, "height": 4}`
+  with_tool(() => {
+    write_file("three.json", hut_design.replace(hut, shapes.join(", ")))
+    expect run_command("three.json out")
+      == CommandResult { exit_code: 1, stdout: verdicts.join("") }
+    expect written("out/s{stubbed}_taper/sheet.txt").contains("- 1 point would begin in midair.\n")
+  })
+}
+
 fn written(path: Str) -> Text { read_file(path) else panic("the file was written") }
 
 test "a whole family agrees with a plain model" (family: Family) with scenarios {

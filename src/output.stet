@@ -13,6 +13,15 @@ pub data Outcome { name: Text, status: Text, is_ready: Bool }
 
 // The folder appears whole or not at all. It has to be new or empty.
 pub fn save_family(design: Design, folder: Path) -> List<Outcome> {
+  claim before add_sample(_, sample) { sample.belongs_to(design) }
+
+  // Each sample that's written is reported.
+  claim if succeeds {
+    every add_sample(_, sample) returned outcome {
+      result.has(outcome) and outcome.is_ready == sample.block.is_ready()
+    }
+  }
+
   options = system.TreeOptions {
     max_total_bytes: Size.largest(),
     max_entries: Size.largest(),
@@ -29,6 +38,12 @@ pub fn save_family(design: Design, folder: Path) -> List<Outcome> {
 }
 
 fn add_sample(edit tree: TreeWriter, sample: Sample) -> Outcome {
+  claim if succeeds {
+    result.name == sample.name
+      and result.status == sample.block.status()
+      and result.is_ready == sample.block.is_ready()
+  }
+
   estimate = weight.estimate(sample)
   tree.add_folder(sample.name)
   add_file(edit tree, "{sample.name}/points.csv", tables.points_csv(sample))

@@ -17,6 +17,15 @@ pub fn for_each_sample<E>(design: Design, visit: fn(Sample) fails E) {
   }
 }
 
+// The sample has the shape and the thickness that its name says.
+pub spec fn Sample.belongs_to(self, family: Design) -> Bool {
+  any shape_name, shape in family.shapes {
+    any profile_name, profile in family.profiles {
+      @name == "{shape_name}_{profile_name}" and @block.shape == shape and @profile == profile
+    }
+  }
+}
+
 pub fn Sample.height(self) -> grid.Length { @block.shape.bounds().height }
 
 pub fn Sample.diameter_at(self, point: Point) -> Diameter {
