@@ -1,9 +1,20 @@
 // lattice DESIGN FOLDER
 import cli
+import file_trees
 import io
 import system
 import ./design { Design }
 import ./output
+
+// The one way that it changes the disk is to save a whole folder, and never over one that's in use.
+claim never uses files except [
+  files.read,
+  file_trees.save_tree_with,
+  file_trees.TreeWriter.add_folder,
+  file_trees.TreeWriter.add_file,
+]
+
+claim before file_trees.save_tree_with(_, options, _) { not options.replace_target }
 
 // Writes a family of lattice test pieces, and says which are ready to print.
 //
@@ -40,6 +51,9 @@ fn report_error(exit_code: u8, message: Str) -> u8 {
 }
 
 fn main() -> u8 {
+  // The whole family goes in one save, so there's no half of one.
+  claim file_trees.save_tree_with.calls.size <= 1
+
   // It never exits with 0 after writing a sample that isn't ready.
   claim if result == 0 {
     every output.add_sample(_, sample) returned _ { sample.block.is_ready() }
