@@ -19,6 +19,11 @@ pub type Block {
 pub fn Block.new(cell: Cell, shape: Shape, trim: Trim, limit: Slope) -> Block {
   claim result.shape == shape and result.limit == limit
 
+  // The lattice is all that tiling gives and that connects to the base, and the rest is counted.
+  claim result.lattice.is_connected_part_of(tiling.tile(cell, shape, trim))
+  claim result.lattice.struts.size + result.loose_struts_removed
+    == tiling.tile(cell, shape, trim).size
+
   struts = tiling.tile(cell, shape, trim)
   lattice = Lattice.without_loose_fragments(struts)
   faults = support.find_faults(lattice, limit)

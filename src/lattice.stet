@@ -29,13 +29,17 @@ spec fn grows_from_base(struts: [Strut]) -> Bool {
 
 spec fn touch(a: Strut, b: Strut) -> Bool { b.ends_at(a.low) or b.ends_at(a.high) }
 
-pub fn Lattice.without_loose_fragments(struts: Set<Strut>) -> Lattice {
-  claim every strut in result.struts { struts.has(strut) }
+// It has no other struts, and lacks only loose ones: neither end of such a strut is on the base, or
+// on what's kept.
+pub spec fn Lattice.is_connected_part_of(self, struts: Set<Strut>) -> Bool {
+  (every strut in @struts { struts.has(strut) })
+    and (every strut in struts {
+      @struts.has(strut) or (is_loose(strut.low, self) and is_loose(strut.high, self))
+    })
+}
 
-  // Only loose struts are removed: neither end of one is on the base, or on what's kept.
-  claim every strut in struts {
-    result.struts.has(strut) or (is_loose(strut.low, result) and is_loose(strut.high, result))
-  }
+pub fn Lattice.without_loose_fragments(struts: Set<Strut>) -> Lattice {
+  claim result.is_connected_part_of(struts)
 
   meeting = struts_by_end(struts)
   var reached = Set<Point>(), kept = Set<Strut>()
@@ -82,6 +86,15 @@ pub fn Lattice.without_loose_fragments(struts: Set<Strut>) -> Lattice {
   } by {
     prove struts.has(meeting[point][0]) and meeting[point][0].ends_at(point)
     prove kept.has(meeting[point][0])
+  }
+
+  // What's left over never touched the search, which began with all of the base.
+  prove every strut in struts {
+    kept.has(strut)
+      or not (strut.low.is_on_base()
+        or strut.high.is_on_base()
+        or reached.has(strut.low)
+        or reached.has(strut.high))
   }
 
   Lattice { points: bottom_up(reached), struts: kept.into_list() }

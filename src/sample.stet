@@ -17,11 +17,14 @@ pub fn for_each_sample<E>(design: Design, visit: fn(Sample) fails E) {
   }
 }
 
-// The sample has the shape and the thickness that its name says.
+// The sample has the shape and the thickness that its name says, and the family's other settings.
 pub spec fn Sample.belongs_to(self, family: Design) -> Bool {
   any shape_name, shape in family.shapes {
     any profile_name, profile in family.profiles {
-      @name == "{shape_name}_{profile_name}" and @block.shape == shape and @profile == profile
+      @name == "{shape_name}_{profile_name}"
+        and @profile == profile
+        and @block == Block(family.cell, shape, family.trim, Slope(family.min_angle))
+        and identical(@design, family)
     }
   }
 }
