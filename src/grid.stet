@@ -1,4 +1,5 @@
 // Points and struts on the whole-number grid. z is the height above the base.
+part proofs/grid
 
 // The longest side of a cell or a shape, in grid steps. It keeps the arithmetic exact, and is a
 // meter even on a grid of one micrometer.
@@ -28,6 +29,12 @@ pub fn Point.moved(self, offset: Offset, times: Int = 1) -> Point {
   Point { x: @x + offset.x * times, y: @y + offset.y * times, z: @z + offset.z * times }
 }
 
+pub spec fn Point.is_steps_from(self, start: Point, step: Offset, count: Int) -> Bool {
+  @x == start.x + step.x * count
+    and @y == start.y + step.y * count
+    and @z == start.z + step.z * count
+}
+
 // The ends are in order, so a strut has just one spelling, whichever way it was described.
 pub data Strut { low: Point, high: Point } where low.is_before(high)
 
@@ -42,6 +49,28 @@ pub fn Strut.between(a: Point, b: Point) -> Strut? {
 
 pub fn Strut.ends_at(self, point: Point) -> Bool { @low == point or @high == point }
 
+// The point is on the strut's center line: in line with its ends, and at one or between them.
+pub spec fn Strut.passes_through(self, point: Point) -> Bool {
+  opaque
+
+  claim if result { not point.is_before(@low) and not @high.is_before(point) }
+  claim if @ends_at(point) { result }
+
+  is_in_line(point, @low, @span()) and not point.is_before(@low) and not @high.is_before(point)
+}
+
+// The way from `start` to the point is parallel to `direction`, since their cross product is 0.
+spec fn is_in_line(point: Point, start: Point, direction: Offset) -> Bool {
+  (x, y, z) = (point.x - start.x, point.y - start.y, point.z - start.z)
+  x * direction.y == y * direction.x
+    and y * direction.z == z * direction.y
+    and z * direction.x == x * direction.z
+}
+
+pub spec fn Strut.is_part_of(self, whole: Strut) -> Bool {
+  whole.passes_through(@low) and whole.passes_through(@high)
+}
+
 pub fn Strut.moved(self, offset: Offset) -> Strut {
   Strut { low: @low.moved(offset), high: @high.moved(offset) }
 }
@@ -54,6 +83,8 @@ pub fn Strut.span(self) -> Offset {
 pub data Steps { step: Offset, count: Int }
 
 pub fn Strut.steps(self) -> Steps {
+  claim result.count >= 1 and @high.is_steps_from(@low, result.step, result.count)
+
   span = @span()
   count = span.x.gcd(span.y).gcd(span.z)
   Steps { step: Offset { x: span.x / count, y: span.y / count, z: span.z / count }, count }
