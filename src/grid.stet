@@ -29,6 +29,10 @@ pub fn Point.moved(self, offset: Offset, times: Int = 1) -> Point {
   Point { x: @x + offset.x * times, y: @y + offset.y * times, z: @z + offset.z * times }
 }
 
+pub fn Point.offset_to(self, other: Point) -> Offset {
+  Offset { x: other.x - @x, y: other.y - @y, z: other.z - @z }
+}
+
 pub spec fn Point.is_steps_from(self, start: Point, step: Offset, count: Int) -> Bool {
   @x == start.x + step.x * count
     and @y == start.y + step.y * count
@@ -75,9 +79,7 @@ pub fn Strut.moved(self, offset: Offset) -> Strut {
   Strut { low: @low.moved(offset), high: @high.moved(offset) }
 }
 
-pub fn Strut.span(self) -> Offset {
-  Offset { x: @high.x - @low.x, y: @high.y - @low.y, z: @high.z - @low.z }
-}
+pub fn Strut.span(self) -> Offset { @low.offset_to(@high) }
 
 // A strut passes through a grid point after each of `count` equal steps from its low end.
 pub data Steps { step: Offset, count: Int }
