@@ -165,6 +165,15 @@ pub spec fn Strut.point_at(self, taken: Int) -> Point {
   Point { x: @low.x + step.x * taken, y: @low.y + step.y * taken, z: @low.z + step.z * taken }
 }
 
+pub proof fn step_leads_to_neighbor(strut: Strut, point: Point, next: Point, times: Int) {
+  require strut.passes_through(point), next.is_steps_from(point, strut.steps().step, times)
+  require 0 <= strut.steps_to(point) + times <= strut.steps().count
+  claim strut.passes_through(next) and strut.steps_to(next) == strut.steps_to(point) + times
+
+  steps_reach(strut, point)
+  steps_stay_on_strut(strut, next, strut.steps_to(point) + times)
+}
+
 // The point is in the box that has the strut as a diagonal.
 pub spec fn Strut.spans(self, point: Point) -> Bool {
   min(@low.x, @high.x) <= point.x <= max(@low.x, @high.x)
