@@ -16,6 +16,14 @@ pub type Block {
   claim every strut in @lattice.struts { tiling.is_inside(strut, @shape) }
   claim support.lists_faults(@faults, @lattice, @limit)
 
+  // Struts are joined wherever they meet on the grid, and no length of one is written twice.
+  claim every a in @lattice.struts {
+    every b in @lattice.struts { a == b or a.meets_only_at_ends(b) }
+  }
+  claim every i in 0..@lattice.struts.size {
+    every j in 0..i { not @lattice.struts[i].overlaps(@lattice.struts[j]) }
+  }
+
 pub fn Block.new(cell: Cell, shape: Shape, trim: Trim, limit: Slope) -> Block {
   claim result.shape == shape and result.limit == limit
 

@@ -75,6 +75,19 @@ pub spec fn Strut.is_part_of(self, whole: Strut) -> Bool {
   whole.passes_through(@low) and whole.passes_through(@high)
 }
 
+pub spec fn Strut.meets_only_at_ends(self, other: Strut) -> Bool {
+  every point: Point {
+    if @passes_through(point) and other.passes_through(point) {
+      @ends_at(point) and other.ends_at(point)
+    }
+  }
+}
+
+// The two have some length in common. That runs between two of their ends, which are on the grid.
+pub spec fn Strut.overlaps(self, other: Strut) -> Bool {
+  any common: Strut { common.is_part_of(self) and common.is_part_of(other) }
+}
+
 pub fn Strut.moved(self, offset: Offset) -> Strut {
   Strut { low: @low.moved(offset), high: @high.moved(offset) }
 }

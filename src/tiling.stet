@@ -49,6 +49,11 @@ spec fn is_trimmed(kept: Strut, whole: Strut, shape: Shape, trim: Trim) -> Bool 
 pub fn tile(cell: Cell, shape: Shape, trim: Trim) -> Set<Strut> {
   claim every strut in result { is_inside(strut, shape) }
   claim every strut: Strut { result.has(strut) == is_tiled(strut, cell, shape, trim) }
+  claim every a in result {
+    every b in result { a == b or a.meets_only_at_ends(b) }
+  } by {
+    tiled_struts_meet_only_at_ends(a, b, cell, shape, trim)
+  }
 
   bounds = shape.bounds()
   size = cell.size
