@@ -82,6 +82,11 @@ test "a whole family agrees with a plain model" (family: Family) with scenarios 
       )
 
       expected.compare_estimate(written("out/{case.name}/sheet.txt"))
+      for index in 0..case.layer_count() {
+        expected.compare_drawing(index, written("out/{case.name}/layer-{index + 1}.svg"))
+      }
+
+      expect read_file("out/{case.name}/layer-{case.layer_count() + 1}.svg") is none
       verdicts.add("{expected.verdict()}\n")
       if not expected.is_ready() { exit_code = 1 }
     }

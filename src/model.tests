@@ -293,6 +293,36 @@ pub fn Expected.compare_estimate(self, sheet: Str) {
   expect 0.0 <= volume <= all_rods * (1.0 + 1e-9) + 0.005
 }
 
+// There's a layer for each row of cells, since no generated design gives a `layer_height`.
+pub fn Case.layer_count(self) -> Int { @solid.sides.2.ceil_div(@settings.cell.2) }
+
+// Compares a drawing's heading, and how many sound struts, flat ones and points in midair it shows.
+pub fn Expected.compare_drawing(self, index: Int, svg: Str) {
+  bottom = index * @case.settings.cell.2
+  top = min(bottom + @case.settings.cell.2, @case.solid.sides.2)
+  expect svg.contains(">{@verdict()}<")
+  expect svg.contains(">{@case.millimeters(bottom)} to {@case.millimeters(top)} mm above the base")
+
+  // What's on the plane between two layers is in the upper one, and the top face is in the last.
+  last_plane = if top == @case.solid.sides.2 { top } else { top - 1 }
+  shown = @bars.filter(((a, b)) => {
+    if a.2 == b.2 {
+      bottom <= a.2 <= last_plane
+    } else {
+      min(a.2, b.2) < top and max(a.2, b.2) > bottom
+    }
+  })
+
+  expect count_in_group(svg, "struts") == shown.count(bar => not @case.is_too_flat(bar))
+  expect count_in_group(svg, "too-flat") == shown.count(bar => @case.is_too_flat(bar))
+  expect count_in_group(svg, "in-midair") == @midair.count(spot => bottom <= spot.2 <= last_plane)
+}
+
+fn count_in_group(svg: Str, id: Str) -> Int {
+  rest = svg.cut_text("<g id=\"{id}\"").1 else panic("the group is there")
+  rest.cut_text("</g>").0.count("/>")
+}
+
 fn figure(sheet: Str, label: Str) -> F64 {
   after = sheet.cut_text(label).1 else panic("the sheet has that line")
   after.words().first()?.to_float() else panic("a number follows the label")
