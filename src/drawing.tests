@@ -29,6 +29,20 @@ test "struts that are too flat and points in midair stand out" {
   expect group(svg, "in-midair") == ["<circle cx='400.00' cy='390.00' r='125.00'/>"]
 }
 
+test "a strut that leans to the back is drawn up the page" {
+  expect group(draw("[2, 0, 4]", "[2, 1, 4]", 3), "too-flat") == [
+    "<line x1='280.00' y1='450.00' x2='400.00' y2='390.00' stroke-width='240.00'/>",
+    "<line x1='520.00' y1='450.00' x2='400.00' y2='390.00' stroke-width='240.00'/>",
+  ]
+}
+
+test "a box's outline is its width and depth, and a cylinder's is its diameter" {
+  box = `"box", "width": 4, "depth": 1`
+  expect draw(box, box, 0).contains("<rect x='160.00' y='390.00' width='480.00' height='120.00'/>")
+  expect draw(box, `"cylinder", "diameter": 6`, 0)
+    .contains("<circle cx='400.00' cy='450.00' r='270.00'/>")
+}
+
 test "a cone's outline is its widest in the layer" {
   box = `"box", "width": 4, "depth": 1`
   expect draw(box, `"cone", "bottom_diameter": 4, "top_diameter": 0`, 1).contains("r='180.00'")

@@ -120,7 +120,9 @@ test "each sample's sheet has its own volume and weight" with scenarios {
 
 test "the same design always gives the same files" with scenarios {
   with_tool(() => {
-    expect run_command("hut.json first") == run_command("hut.json second")
+    // This hut is so large that any noise in its weight would show on the sheet.
+    write_file("vast.json", hut_design.replace("0.5", "500").replace("0.4, 0.2", "400, 200"))
+    expect run_command("vast.json first") == run_command("vast.json second")
     for name in ["points.csv", "struts.csv", "sheet.txt", "layer-1.svg"] {
       expect written("first/hut_taper/{name}") == written("second/hut_taper/{name}")
     }

@@ -241,7 +241,7 @@ pub fn Expected.verdict(self) -> Text {
   "{@case.name}: {if @is_ready() { "READY" } else { "NOT READY" }}"
 }
 
-// Compares every column of the two CSV files, and the sheet's verdict, counts and lists of faults.
+// Compares every column of the two CSV files, and the sheet's verdict, sizes, counts and faults.
 pub fn Expected.compare(self, points_csv: Str, struts_csv: Str, sheet: Str) {
   var written = Map<Text, Spot>(), midair_rows = List<Text>()
   for index, row in rows(points_csv) {
@@ -269,6 +269,11 @@ pub fn Expected.compare(self, points_csv: Str, struts_csv: Str, sheet: Str) {
 
   lines = sheet.lines().map(line => line.words().list().join(" "))
   expect lines[0] == @verdict()
+  (width, depth, height) = @case.settings.cell
+  sides = [width, depth, height].map(side => @case.millimeters(side).without_trailing_zeros())
+  diameters = @case.diameters.map(diameter => thousandths(diameter).without_trailing_zeros())
+  expect lines.has("Cell {sides.join(" x ")} mm")
+  expect lines.has("Strut diameter {diameters.join(" to ")} mm, from bottom to top")
   expect lines.has("Points {@spots.size.with_commas()}")
   expect lines.has("Struts {@bars.size.with_commas()}")
   expect lines.has("Loose struts removed {@loose_count.with_commas()}")

@@ -38,6 +38,13 @@ diff expected out
 sed 's/"cut"/"drop"/' "$examples/body-centered.json" > dropped.json
 expect_exit 0 "$PROGRAM" dropped.json dropped
 
+# An empty folder will do, but one that holds a family is left just as it was.
+mkdir empty
+expect_exit 1 "$PROGRAM" "$examples/body-centered.json" empty
+expect_exit 3 "$PROGRAM" dropped.json empty
+diff -r family empty
+
+expect_exit 2 "$PROGRAM" dropped.json
 expect_exit 2 "$PROGRAM" missing elsewhere
 expect_text err 'no such file or folder'
 
