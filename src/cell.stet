@@ -90,7 +90,6 @@ fn split(strut: Strut, joints: Set<Point>, size: Cuboid) -> List<Strut> {
   for taken in 1..steps.count + 1 {
     invariant strut.passes_through(low) and strut.steps_to(low) < taken
     invariant joints.has(wrapped(low, size))
-    invariant every piece in pieces { is_piece(piece, strut, joints, size) }
     invariant every point: Point {
       if strut.passes_through(point) and point.is_before(low) {
         any piece in pieces { leads_on(piece, strut, point) }
@@ -111,7 +110,6 @@ fn split(strut: Strut, joints: Set<Point>, size: Cuboid) -> List<Strut> {
     }
   }
 
-  prove low == strut.high
   pieces
 }
 
@@ -121,8 +119,6 @@ fn find_joints(size: Cuboid, struts: [Strut]) -> Set<Point> {
 
   var joints = Set<Point>(), first_direction = Map<Point, Offset>()
   for at, strut in struts {
-    invariant every done in struts[..at] { is_noted(done, joints, first_direction, size) }
-
     joints.add(wrapped(strut.low, size))
     joints.add(wrapped(strut.high, size))
     steps = strut.steps()

@@ -69,17 +69,8 @@ fn Cone.surrounds(self, point: Point) -> Bool {
   claim if point.z == 0 { result == is_in_circle(point, @bottom_diameter, @width()) }
   claim if point.z == @height { result == is_in_circle(point, @top_diameter, @width()) }
 
-  proof scaling_keeps_circle(point, @bottom_diameter, @width(), @height)
-  proof scaling_keeps_circle(point, @top_diameter, @width(), @height)
   across = i128((2 * point.x - @width()) * @height)
   along = i128((2 * point.y - @width()) * @height)
   radius = i128(@bottom_diameter * (@height - point.z) + @top_diameter * point.z)
   across * across + along * along <= radius * radius
-}
-
-proof fn scaling_keeps_circle(point: Point, diameter: Int, around: Int, scale: Length) {
-  spec across = (2 * point.x - around) * scale
-  spec along = (2 * point.y - around) * scale
-  claim is_in_circle(point, diameter, around)
-    == (across * across + along * along <= diameter * scale * diameter * scale)
 }

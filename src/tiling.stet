@@ -59,8 +59,9 @@ pub fn tile(cell: Cell, shape: Shape, trim: Trim) -> Set<Strut> {
   size = cell.size
   var struts = Set<Strut>()
 
-  // The cells just outside the shape count too, since their faces may lie on its boundary.
   proof far_cells_give_nothing(cell, shape, trim)
+
+  // The cells just outside the shape count too, since their faces may lie on its boundary.
   for z in -size.height..=bounds.height by size.height {
     invariant is_tiled_up_to(
       Offset { x: -size.width, y: -size.depth, z },
@@ -126,7 +127,6 @@ fn cut_back(strut: Strut, shape: Shape) -> Strut? {
   step = strut.steps().step
   var low = strut.low, high = strut.high
   while not shape.contains(low) {
-    invariant strut.passes_through(low)
     invariant every point: Point {
       if strut.passes_through(point) and point.is_before(low) { not shape.contains(point) }
     }
@@ -138,7 +138,6 @@ fn cut_back(strut: Strut, shape: Shape) -> Strut? {
   }
 
   while not shape.contains(high) {
-    invariant strut.passes_through(high) and not high.is_before(low)
     invariant every point: Point {
       if strut.passes_through(point) and high.is_before(point) { not shape.contains(point) }
     }

@@ -116,9 +116,7 @@ proof fn two_pieces_meet_only_at_ends(
   } by {
     // The point isn't a joint, so both pieces run through it, and in the same direction.
     repeats_wrap_alike(on_a, on_b, size)
-    prove not joints.has(wrapped(on_a, size))
-    prove not b.ends_at(on_b)
-    prove whole_a.steps().step == whole_b.steps().step
+    prove not b.ends_at(on_b) and whole_a.steps().step == whole_b.steps().step
 
     // Neither stops short of the other, since its end would have split the other.
     spec in_a = Place { whole: whole_a, piece: a, point: on_a }
@@ -177,6 +175,4 @@ proof fn same_steps_give_same_offset(a: Place, to_a: Point, b: Place, to_b: Poin
   grid.steps_reach(a.whole, to_a)
   grid.steps_reach(b.whole, b.point)
   grid.steps_reach(b.whole, to_b)
-  prove to_a.is_steps_from(a.point, a.whole.steps().step, a.steps_to(to_a))
-  prove to_b.is_steps_from(b.point, a.whole.steps().step, a.steps_to(to_a))
 }

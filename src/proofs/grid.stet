@@ -33,21 +33,10 @@ proof fn euclid_finds_gcd(a: Span, b: Span) {
   spec found = euclid(a, b)
   spec gcd = a.gcd(b)
   if a != 0 or b != 0 {
-    prove found.divisor > 0
-    multiple_has_no_remainder(found.divisor, found.a_quotient)
-    multiple_has_no_remainder(found.divisor, found.b_quotient)
-    prove found.divisor <= max(a.abs(), b.abs())
+    // Each of the two divides the other.
     prove gcd % found.divisor == 0
-    prove a == gcd * (a / gcd) and b == gcd * (b / gcd)
     prove found.divisor == gcd * (a / gcd * found.a_times + b / gcd * found.b_times)
-    prove gcd <= found.divisor
-    prove found.divisor <= gcd
   }
-}
-
-pub proof fn multiple_has_no_remainder(divisor: Int, times: Int) {
-  require divisor > 0
-  claim divisor * times % divisor == 0
 }
 
 // Multiplying a strut's step by these, and adding up, gives 1. So no shorter step is in line with
@@ -68,9 +57,10 @@ proof fn step_is_shortest(strut: Strut, step: Offset) {
   spec span = strut.span()
   spec count = strut.steps().count
   spec w = weights(strut)
+
+  // The count is the gcd of all three spans, so it's a sum of their multiples.
   euclid_finds_gcd(span.x, span.y)
   euclid_finds_gcd(span.x.gcd(span.y), span.z)
-  prove count == span.x * w.x + span.y * w.y + span.z * w.z
   prove count == count * (step.x * w.x + step.y * w.y + step.z * w.z)
 }
 
@@ -100,7 +90,6 @@ pub proof fn steps_reach(strut: Strut, point: Point) {
   prove x * step.y == y * step.x and y * step.z == z * step.y and z * step.x == x * step.z
   prove strut.steps_to(point) == x * w.x + y * w.y + z * w.z
   prove point.is_steps_from(strut.low, step, strut.steps_to(point))
-  steps_are_in_order(strut, strut.low, 0, point, strut.steps_to(point))
   steps_are_in_order(strut, point, strut.steps_to(point), strut.high, count)
 }
 
@@ -108,10 +97,6 @@ proof fn steps_are_in_order(strut: Strut, a: Point, to_a: Int, b: Point, to_b: I
   require a.is_steps_from(strut.low, strut.steps().step, to_a)
   require b.is_steps_from(strut.low, strut.steps().step, to_b)
   claim a.is_before(b) == (to_a < to_b) and b.is_before(a) == (to_b < to_a)
-
-  spec step = strut.steps().step
-  prove step.z > 0 or (step.z == 0 and (step.y > 0 or (step.y == 0 and step.x > 0)))
-  prove b.is_steps_from(a, step, to_b - to_a)
 }
 
 pub proof fn steps_stay_on_strut(strut: Strut, point: Point, taken: Int) {
@@ -120,10 +105,7 @@ pub proof fn steps_stay_on_strut(strut: Strut, point: Point, taken: Int) {
   claim strut.passes_through(point) and strut.steps_to(point) == taken
 
   steps_are_in_order(strut, strut.low, 0, point, taken)
-  steps_are_in_order(strut, point, taken, strut.high, strut.steps().count)
-  prove strut.passes_through(point)
   steps_reach(strut, point)
-  steps_are_in_order(strut, point, taken, point, strut.steps_to(point))
 }
 
 // Lets other proofs treat a strut as a row of numbered points, and do no geometry.
@@ -147,9 +129,6 @@ pub proof fn points_are_numbered(strut: Strut) {
     steps_reach(strut, b)
     steps_are_in_order(strut, a, strut.steps_to(a), b, strut.steps_to(b))
   }
-
-  steps_stay_on_strut(strut, strut.low, 0)
-  steps_stay_on_strut(strut, strut.high, strut.steps().count)
 }
 
 pub spec fn Strut.point_at(self, taken: Int) -> Point {
@@ -189,9 +168,6 @@ proof fn steps_stay_between(from: Int, to: Int, step: Int, count: Int, taken: In
 pub proof fn points_are_spanned(strut: Strut) {
   claim every point: Point {
     if strut.passes_through(point) { strut.spans(point) }
-  } by {
-    steps_reach(strut, point)
-    prove strut.point_at(strut.steps_to(point)) == point
   }
 }
 
@@ -220,10 +196,7 @@ proof fn part_is_in_line(part: Strut, whole: Strut, point: Point) {
   spec last = whole.steps_to(part.high)
   steps_reach(whole, part.low)
   steps_reach(whole, part.high)
-  steps_are_in_order(whole, part.low, first, part.high, last)
-  any_step_gives_line(whole, step, whole.steps().count, point)
   any_step_gives_line(part, step, last - first, point)
-  prove is_in_line(point, part.low, step) == is_in_line(point, whole.low, step)
 }
 
 proof fn any_step_gives_line(strut: Strut, step: Offset, count: Int, point: Point) {
@@ -232,13 +205,4 @@ proof fn any_step_gives_line(strut: Strut, step: Offset, count: Int, point: Poin
     == (is_in_line(point, strut.low, step)
       and not point.is_before(strut.low)
       and not strut.high.is_before(point))
-
-  spec x = point.x - strut.low.x
-  spec y = point.y - strut.low.y
-  spec z = point.z - strut.low.z
-  spec span = strut.span()
-  prove x * span.y - y * span.x == (x * step.y - y * step.x) * count
-  prove y * span.z - z * span.y == (y * step.z - z * step.y) * count
-  prove z * span.x - x * span.z == (z * step.x - x * step.z) * count
-  prove is_in_line(point, strut.low, span) == is_in_line(point, strut.low, step)
 }

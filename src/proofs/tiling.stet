@@ -39,8 +39,6 @@ proof fn far_cells_give_nothing(cell: Cell, shape: Shape, trim: Trim) {
   } by {
     prove every placed: Strut {
       if placed.passes_through(strut.low) { placed.spans(strut.low) }
-    } by {
-      grid.points_are_spanned(placed)
     }
   }
 }
@@ -53,21 +51,10 @@ proof fn corners_are_apart(corner: Offset, size: Cuboid) {
         and is_same_or_apart(other.y, corner.y, size.depth)
         and is_same_or_apart(other.z, corner.z, size.height)
     }
-  } by {
-    multiples_are_apart(other.x, corner.x, size.width)
-    multiples_are_apart(other.y, corner.y, size.depth)
-    multiples_are_apart(other.z, corner.z, size.height)
   }
 }
 
 spec fn is_same_or_apart(a: Int, b: Int, side: Int) -> Bool { a == b or (a - b).abs() >= side }
-
-proof fn multiples_are_apart(a: Int, b: Int, side: Int) {
-  require side > 0, a % side == 0, b % side == 0
-  claim is_same_or_apart(a, b, side)
-
-  prove a - b == side * (a / side - b / side)
-}
 
 // Where a tiled strut came from.
 spec data Origin { piece: Strut, corner: Offset, placed: Strut }
@@ -82,24 +69,13 @@ spec fn Origin.gives(self, strut: Strut, cell: Cell, shape: Shape, trim: Trim) -
 proof fn has_origin(strut: Strut, cell: Cell, shape: Shape, trim: Trim) {
   require is_tiled(strut, cell, shape, trim)
   claim any origin: Origin { origin.gives(strut, cell, shape, trim) }
-
-  prove every corner: Offset {
-    every piece in cell.struts {
-      every placed: Strut {
-        if is_corner(corner, cell.size)
-            and is_moved(placed, piece, corner)
-            and is_trimmed(strut, placed, shape, trim) {
-          Origin { piece, corner, placed }.gives(strut, cell, shape, trim)
-        }
-      }
-    }
-  }
 }
 
 proof fn tiled_struts_meet_only_at_ends(a: Strut, b: Strut, cell: Cell, shape: Shape, trim: Trim) {
   require is_tiled(a, cell, shape, trim), is_tiled(b, cell, shape, trim)
   claim a == b or a.meets_only_at_ends(b)
 
+  // Each is what's left of some strut of the pattern.
   has_origin(a, cell, shape, trim)
   has_origin(b, cell, shape, trim)
   prove every from_a: Origin {
@@ -114,6 +90,7 @@ proof fn tiled_struts_meet_only_at_ends(a: Strut, b: Strut, cell: Cell, shape: S
       }
     }
   } by {
+    // A point partway along either is partway along its origin too, so they have the same origin.
     grid.part_has_points_between(a, from_a.placed)
     grid.part_has_points_between(b, from_b.placed)
     if not a.ends_at(point) { placed_once(from_a, from_b, point, cell) }
@@ -139,7 +116,6 @@ proof fn placed_once(a: Origin, b: Origin, point: Point, pattern: Cell) {
   grid.points_are_spanned(a.piece)
   grid.points_are_spanned(b.piece)
   prove pattern.size.contains(on_a) and pattern.size.contains(on_b)
-  corners_are_apart(a.corner, pattern.size)
   prove cell.is_repeat(on_a, on_b, pattern.size)
   prove cell.meet_only_at_ends(a.piece, b.piece, pattern.size)
 }
