@@ -64,13 +64,24 @@ A million struts take about 5 seconds and 400 MB, and both grow in proportion.
 
 ## What's proved, and what's only tested
 
-These are proved of the lattice that's built for each sample, for any design:
+These are proved of the lattice that's built for each sample, for any design that has been read, and any run that doesn't crash or run out of memory:
 
-- No point or strut is listed twice, and the points are exactly the ends of the struts. Splitting struts that partly overlap, so that they count as the same, is only tested.
-- Every strut connects to the base, and a strut is removed as loose only if it doesn't.
-- Both ends of every strut pass the shape's test for being inside, and that test passes nothing outside the box around the shape. The curved boundaries are only tested, and so is that tiling and trimming leave nothing out.
-- The points in midair are all found, and a sample that has one is never ready. It's ready exactly when it has a strut, no point in midair, and no strut that's judged too flat.
+- No point or strut is listed twice, and the points are exactly the ends of the struts. No two struts overlap along any part of their center lines, and two that pass through the same grid point both end there. That a strut is split only where another meets it is only tested.
+- Splitting the cell's struts loses none of their length and adds nothing. Tiling gives exactly the repeated pattern, trimmed as the design asks: `cut` keeps all of a strut's grid points that are inside, if there are at least two, and `drop` keeps just the struts whose ends are both inside.
+- The lattice has every one of those struts that connects to the base, and no others. The count of loose struts is the number that were left out.
+- Both ends of every strut are inside the shape. Which points are inside is proved for a box, a cylinder, and the bottom and top of a cone. A cone's sloping side is only tested.
+- The points in midair are all found, and a sample that has one is never ready. It's ready, and its status is the word READY, exactly when it has a strut, no point in midair, and no strut that's judged too flat.
 - An upright strut is never judged too flat, and a level one above the base always is, unless the limit is level too. The angles in between, and converting the limit from degrees, are only tested.
 - The diameter is the first one given at the base, the last one at the top, and never outside the range given. Its value in between is only tested.
 
-Reading the design and writing the files are only tested, including the word READY in them. The CSV files and the sheet's verdict are compared with a separate plain model on generated designs, and the weight with known formulas. Writing is tried against kills, power cuts, disk faults and a second run at the same time.
+These are proved of a whole run:
+
+- Each sample is built from the shape and the thickness that its name says, with the design's other settings. That no sample is skipped is only tested.
+- It never exits with 0 after writing a sample that isn't ready. When it gives each of the other codes is only tested.
+- It changes the disk only by one call to Stet's library, to save a folder, and never lets that call replace a folder that's in use. That the folder then appears whole or not at all is the library's job. It's tested here against kills, power cuts, disk faults and a second run at the same time.
+
+The proofs stop before the text. Reading the design, the weight, and all that's printed or written are only tested, including where the status appears:
+
+- A separate plain model is compared with generated families of up to three shapes in two thicknesses, with cells of up to 4 steps a side and shapes of up to 6. That covers the exit code, the lines that are printed, every column of both CSV files, and the sheet's verdict, cell size, diameters, counts and lists of faults. For each drawing, it covers the heading and how many struts and faults are shown.
+- In those families, a sheet's weight has to be its volume times the density, and the volume no more than that of all its rods. The volume itself is compared with known formulas, for a few designs.
+- The rest of the sheet, and where things are in a drawing, are tested on examples.
