@@ -46,6 +46,20 @@ test "a body-centered block has nearly the density of the endless lattice" {
   )
 }
 
+// These cross at (4.5, 1, 4.5), so they have no joint.
+test "the metal where struts cross between grid points is counted once" {
+  cross = cube_cell(10, [strut((0, 1, 0), (9, 1, 9)), strut((9, 1, 0), (0, 1, 9))])
+  rods = 2.0 * pi * 4.5 * 2.0.sqrt()
+  below_base = 2.0 * 2.0 / 3.0  // Each foot sinks a wedge of 2 r^3 / 3 into the build plate.
+  expect is_near(weigh(cross, box(9, 2, 9), [2]).volume_mm3, rods - below_base - 16.0 / 3.0, 0.005)
+}
+
+test "a block that's packed solid weighs no more than the solid" {
+  // The struts are 0.5 mm thick, so they stick out of the 5 mm cube by up to 0.25 mm.
+  volume = weigh(body_centered_cell(1), box(10, 10, 10), [0.5]).volume_mm3
+  expect 5.0 * 5.0 * 5.0 <= volume <= 5.5 * 5.5 * 5.25
+}
+
 test "an empty sample weighs nothing" {
   floating = cube_cell(4, [strut((1, 1, 1), (1, 1, 3))])
   expect weigh(floating, box(4, 4, 4), [1]) == Estimate { volume_mm3: 0.0, grams: 0.0 }
