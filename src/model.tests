@@ -1,6 +1,7 @@
 // A slow model of the spec, for generated designs. It lays out the whole pattern at once, and
 // shares no code with the program.
 import math { pi }
+import random
 
 type Spot = (Int, Int, Int)
 type Bar = (Spot, Spot)
@@ -296,6 +297,38 @@ pub fn Expected.compare_estimate(self, sheet: Str) {
   }
 
   expect 0.0 <= volume <= all_rods * (1.0 + 1e-9) + 0.005
+}
+
+// Measures the metal by throwing darts into the space above the base, and counting those that land
+// in any bar. Returns cubic millimeters, and the standard error.
+pub fn Expected.measure_volume(self, darts: Int) -> (F64, F64) {
+  step = F64(@case.settings.grid) / 1000.0
+  radii = @bars.map(((a, b)) => (@case.diameter(a) / step / 2.0, @case.diameter(b) / step / 2.0))
+  margin = radii.map(((from, to)) => max(from, to)).max() else 0.0
+  (a, b, height) = @case.solid.sides
+  (side, top) = (F64(max(a, b)) + 2.0 * margin, F64(height) + margin)
+  var rng = random.new(7), hits = 0
+  for _ in 0..darts {
+    dart = (rng.float() * side - margin, rng.float() * side - margin, rng.float() * top)
+    for index, bar in @bars {
+      if is_in_bar(dart, bar, radii[index]) {
+        hits += 1
+        break
+      }
+    }
+  }
+
+  mm3_per_dart = side * side * top * step.powi(3) / F64(darts)
+  (F64(hits) * mm3_per_dart, F64(hits + 1).sqrt() * mm3_per_dart)
+}
+
+fn is_in_bar(dart: (F64, F64, F64), bar: Bar, radii: (F64, F64)) -> Bool {
+  (a, b) = bar
+  (x, y, z) = (dart.0 - F64(a.0), dart.1 - F64(a.1), dart.2 - F64(a.2))
+  length = length_in_steps(bar)
+  along = (x * F64(b.0 - a.0) + y * F64(b.1 - a.1) + z * F64(b.2 - a.2)) / length
+  radius = radii.0 + (radii.1 - radii.0) * along / length
+  0.0 <= along <= length and x * x + y * y + z * z - along * along <= radius * radius
 }
 
 // There's a layer for each row of cells, since no generated design gives a `layer_height`.

@@ -2,6 +2,8 @@ import ./block { Block }
 import ./cell { Cell }
 import ./design
 import ./helpers { body_centered_cell, box, cube_cell, hut_design, strut }
+import ./model { Expected, Family, Settings, Solid }
+import ./sample { for_each_sample }
 import ./shape { Shape }
 import ./support { Slope }
 import ./thickness { Profile }
@@ -63,4 +65,26 @@ test "a block that's packed solid weighs no more than the solid" {
 test "an empty sample weighs nothing" {
   floating = cube_cell(4, [strut((1, 1, 1), (1, 1, 3))])
   expect weigh(floating, box(4, 4, 4), [1]) == Estimate { volume_mm3: 0.0, grams: 0.0 }
+}
+
+// A diameter in tenths of a grid step. Darts would miss struts that are much thinner.
+type Tenths = Int where 2 <= it <= 30
+
+test "the volume is that of the space that the struts fill, however they overlap" (
+  settings: Settings,
+  solid: Solid,
+  bottom: Tenths,
+  top: Tenths,
+) {
+  if settings.bars().is_empty() { return }
+  family = Family {
+    settings: Settings { ..settings, grid: 500 },
+    solids: [solid],
+    profiles: [[50 * bottom, 50 * top]],
+  }
+
+  (measured, error) = Expected(family.cases()[0]).measure_volume(darts: 30_000)
+  for_each_sample(design.parse(family.source()), sample => {
+    expect (estimate(sample).volume_mm3 - measured).abs() <= 5.0 * error + 0.02 * measured
+  })
 }
