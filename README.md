@@ -83,5 +83,5 @@ These are proved of a whole run:
 The proofs stop before the text. Reading the design, the weight, and all that's printed or written are only tested, including where the status appears:
 
 - A separate plain model is compared with generated families of up to three shapes in two thicknesses, with cells of up to 4 steps a side and shapes of up to 6. That covers the exit code, the lines that are printed, every column of both CSV files, and the sheet's verdict, cell size, diameters, counts and lists of faults. For each drawing, it covers the heading and how many struts and faults are shown.
-- In those families, a sheet's weight has to be its volume times the density, and the volume no more than that of all its rods. The volume itself is compared with known formulas, for a few designs.
+- In those families, a sheet's weight has to be its volume times the density, and the volume no more than that of all its rods. The volume itself is compared with known formulas for a few designs, and with a rough, separate measurement for generated ones.
 - The rest of the sheet, and where things are in a drawing, are tested on examples.

@@ -133,7 +133,7 @@ spec fn is_loose(point: Point, lattice: Lattice) -> Bool {
 }
 
 // Lists the struts that meet at each point.
-pub fn struts_by_end(struts: Set<Strut>) -> Map<Point, List<Strut>> {
+fn struts_by_end(struts: Set<Strut>) -> Map<Point, List<Strut>> {
   claim every point, listed in result {
     listed.size > 0 and every strut in listed { struts.has(strut) and strut.ends_at(point) }
   }

@@ -1,38 +1,57 @@
 // Estimates how much metal a sample takes.
 //
 // Each strut is a rod that tapers from one end's diameter to the other's. Adding up the rods would
-// count the metal at each joint several times, which is a fifth too much for a typical cell. So
-// each rod is probed at random spots, and a spot counts as 1/n if n of the rods that meet there
-// contain it.
+// count the metal where they overlap several times, which is a fifth too much for a typical cell.
+// So the rods are probed at random spots, and a spot counts as 1/n if n rods contain it.
 import math { pi, tau }
 import random
 import vectors { Vec3 }
 import ./grid { Point, Strut }
-import ./lattice
 import ./sample { Sample }
 import ./thickness { to_float }
 
-// The probes are shared out among the struts. This many keep the noise to about 0.2%.
-const probes_per_sample = 100_000
-const min_probes_per_strut = 4
+// This many probes keep the noise to about 0.2%.
+const max_probes = 100_000
+
+// Where hundreds of rods crowd together, each probe has to check them all, so there are fewer.
+const max_checks = 20_000_000
+const min_probes = 2000
 
 pub data Estimate { volume_mm3: F64, grams: F64 }
 
 pub fn estimate(sample: Sample) -> Estimate {
-  struts = sample.block.lattice.struts
-  meeting = lattice.struts_by_end(Set.of(struts))
-  var rng = random.new(1)  // The seed is fixed, so that a design always gives the same sheet.
-  var volume_mm3 = 0.0
-  for strut in struts {
-    touching = (meeting[strut.low] + meeting[strut.high]).filter(other => other != strut)
-    probes = max(probes_per_sample / struts.size, min_probes_per_strut)
-    rod = Rod(sample, strut)
-    volume_mm3 += rod.volume()
-      * rod.share(touching.map(other => Rod(sample, other)), probes, edit rng)
-  }
-
+  volume_mm3 = filled_volume(sample.block.lattice.struts.map(strut => Rod(sample, strut)))
   grams_per_cm3 = F64(sample.design.material.density_g_cm3.units) / 1000.0
   Estimate { volume_mm3, grams: volume_mm3 / 1000.0 * grams_per_cm3 }
+}
+
+// What's below the base is build plate, and doesn't count.
+fn filled_volume(rods: [Rod]) -> F64 {
+  if rods.is_empty() { return 0.0 }
+  bins = Bins(rods)
+  probes = (max_checks / bins.fullest()).clamp(min_probes, max_probes)
+
+  // With the rods laid end to end, each equal slice of their volume gets one probe.
+  slice = rods.sum(rod => rod.volume()) / F64(probes)
+  var rng = random.new(1)  // The seed is fixed, so that a design always gives the same sheet.
+  var probed = 0, next = slice * rng.float(), passed = 0.0, counted = 0.0
+  for index, rod in rods {
+    volume = rod.volume()
+    while probed < probes and next < passed + volume {
+      spot = rod.random_spot((next - passed) / volume, edit rng)
+      if spot.z >= 0.0 {
+        others = bins.near(spot).count(other => other != index and rods[other].contains(spot))
+        counted += 1.0 / F64(1 + others)
+      }
+
+      probed += 1
+      next = slice * (F64(probed) + rng.float())
+    }
+
+    passed += volume
+  }
+
+  counted * slice
 }
 
 // These are in millimeters.
@@ -65,25 +84,65 @@ fn Rod.contains(self, spot: Vec3<F64>) -> Bool {
   0.0 <= along <= 1.0 and (spot - @start - @axis * along).length_squared() <= @radius(along).powi(2)
 }
 
-// The fraction of this rod's volume that counts as its own. What's below the base is build plate.
-fn Rod.share(self, neighbors: [Rod], probes: Int, edit rng: random.Rng) -> F64 {
+// Picks a spot on the cross section that has this fraction of the rod's volume before it.
+fn Rod.random_spot(self, fraction: F64, edit rng: random.Rng) -> Vec3<F64> {
+  // The volume so far grows with the cube of the radius.
+  (a, b) = (@start_radius, @end_radius)
+  radius = (a.powi(3) + (b.powi(3) - a.powi(3)) * fraction).cbrt()
+  along = fraction * (a * a + a * b + b * b) / (a * a + a * radius + radius * radius)
+
   across = @axis.unit_perpendicular() else panic("a strut's ends differ")
   other_way = across.cross(@axis) / @axis.length()
-  var own = 0.0, whole = 0.0
-  for probe in 0..probes {
-    along = (F64(probe) + rng.float()) / F64(probes)
-    radius = @radius(along)
-    turn = tau * rng.float()
-    outward = (across * turn.cos() + other_way * turn.sin()) * (radius * rng.float().sqrt())
-    spot = @start + @axis * along + outward
+  turn = tau * rng.float()
+  outward = (across * turn.cos() + other_way * turn.sin()) * (radius * rng.float().sqrt())
+  @start + @axis * along + outward
+}
 
-    // A probe stands for more metal where the rod is thicker.
-    metal = radius * radius
-    whole += metal
-    if spot.z >= 0.0 {
-      own += metal / F64(1 + neighbors.count(rod => rod.contains(spot)))
+// The lowest and highest corners of a box around the rod.
+fn Rod.bounds(self) -> (Vec3<F64>, Vec3<F64>) {
+  end = @start + @axis
+  margin = vectors.vec3(1.0, 1.0, 1.0) * max(@start_radius, @end_radius)
+  (@start.min(end) - margin, @start.max(end) + margin)
+}
+
+// Divides space into cubes, and lists the positions of the rods that may reach into each.
+type Bins { side: F64, rods: Map<(Int, Int, Int), List<Int>> = Map() }
+
+fn Bins.new(rods: [Rod]) -> Bins {
+  // A bin has the mean volume of a cube around a rod, so on average a rod is in just a few.
+  cubes = rods.sum(rod => {
+    (low, high) = rod.bounds()
+    (high - low).max_abs_component().powi(3)
+  })
+
+  var bins = Bins { side: (cubes / F64(rods.size)).cbrt() }
+  for index, rod in rods {
+    (low, high) = rod.bounds()
+    (first, last) = (bins.key(low), bins.key(high))
+    for x in first.0..=last.0 {
+      for y in first.1..=last.1 {
+        for z in first.2..=last.2 { bins.rods.get_or_insert((x, y, z), []).push(index) }
+      }
     }
   }
 
-  own / whole
+  bins
+}
+
+fn Bins.key(self, spot: Vec3<F64>) -> (Int, Int, Int) {
+  (@number(spot.x), @number(spot.y), @number(spot.z))
+}
+
+fn Bins.number(self, millimeters: F64) -> Int {
+  (millimeters / @side).floor().to_int() else panic("a bin is at least a grid step wide")
+}
+
+// Includes every rod that contains the spot.
+fn Bins.near(self, spot: Vec3<F64>) -> [Int] {
+  listed = @rods.get(@key(spot)) else return []
+  listed
+}
+
+fn Bins.fullest(self) -> Int {
+  @rods.map((_, listed) => listed.size).max() else panic("there's a rod")
 }
