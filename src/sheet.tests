@@ -54,6 +54,19 @@ test "a sheet says when every strut was loose" {
   expect floating.contains("Loose struts removed  4\n")
 }
 
+// The hut has points at heights of 0, 2 and 4, and these waists are at 1 and 3.
+test "a sheet shows that a waist between two points wasn't built" {
+  expect sheet([("[0.4, 0.2]", "[1, 0.2, 0.8, 0.2, 1]")])
+    .contains("Diameter as built     0.8 mm at the thinnest, 1 mm at the thickest\n")
+}
+
+// The next row of huts starts at a height of 4, where nothing holds it up.
+test "a sheet shows that a sample stops short of its shape's top" {
+  stunted = sheet([(`"height": 4`, `"height": 40`)])
+  expect stunted.contains("Size as built         2 x 0 x 2 mm, between the outermost points\n")
+  expect stunted.contains("Diameter as built     0.38 mm at the thinnest, 0.4 mm at the thickest\n")
+}
+
 test "round shapes are described" {
   box = `"box", "width": 4, "depth": 1`
   expect sheet([(box, `"cylinder", "diameter": 20`)])
