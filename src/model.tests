@@ -280,6 +280,27 @@ pub fn Expected.compare(self, points_csv: Str, struts_csv: Str, sheet: Str) {
   expect lines.has("Loose struts removed {@loose_count.with_commas()}")
   expect lines.filter(line => line.count("(") == 1) == midair_rows
   expect lines.filter(line => line.count("(") == 2) == flat_rows
+  expect lines.filter(line => line.contains(" as built ")) == as_built(rows(points_csv))
+}
+
+// What the sheet has to say of the sample's size and diameters, given the rows of its points.csv.
+fn as_built(points: [List<Text>]) -> List<Text> {
+  if points.is_empty() { return [] }
+  sides = [4, 5, 6].map(column => {
+    positions = sorted_micrometers(points, column)
+    thousandths(positions[points.size - 1] - positions[0]).without_trailing_zeros()
+  })
+
+  diameters = sorted_micrometers(points, 7).map(size => thousandths(size).without_trailing_zeros())
+  (thinnest, thickest) = (diameters[0], diameters[points.size - 1])
+  [
+    "Size as built {sides.join(" x ")} mm, between the outermost points",
+    "Diameter as built {thinnest} mm at the thinnest, {thickest} mm at the thickest",
+  ]
+}
+
+fn sorted_micrometers(points: [List<Text>], column: Int) -> List<Int> {
+  points.map(row => number(row[column].replace(".", ""))).sorted()
 }
 
 // The weight is the volume times the density. The volume is at most that of all the rods.
