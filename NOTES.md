@@ -25,7 +25,7 @@
 - Separate pieces are all kept if each stands on the base.
 - A strut that lies on the base is never too flat, and nor is one at exactly the minimum angle.
 - A level strut doesn't support a point, even if the minimum angle is 0.
-- Diameters are set at points, so a waist that falls partway along a strut doesn't narrow it.
+- Diameters are set at points, so a waist that falls partway along a strut doesn't narrow it. The sheet gives the thinnest and thickest that are built.
 - The weight counts metal once wherever struts overlap, and leaves out what's below the base. It's good to about 0.2%, or a few percent where thousands of struts crowd together.
 - The same design always gives the same files.
 - The output folder's parent has to exist, and the folder can't be given as `.`.

@@ -41,7 +41,7 @@ Sizes and positions are whole grid steps, up to 1,000,000. The base is at z = 0.
 | `min_angle_degrees` | The flattest strut that the printer can build, from 0 (level) to 90 (upright). |
 | `cell` | Its size in x, y and z, named points inside it or on its faces, and struts between them. |
 | `shapes` | A `box` has `width`, `depth` and `height`. A `cylinder` has `diameter` and `height`. A `cone` has `bottom_diameter`, `top_diameter` (which may be 0) and `height`. |
-| `thickness_mm` | Strut diameters, from 0.001 to 1000, at evenly spaced heights from bottom to top. One is uniform, two make a taper, and three can make a waist. |
+| `thickness_mm` | Strut diameters, from 0.001 to 1000, at evenly spaced heights from bottom to top. One is uniform, two make a taper, and three can make a waist, if there are points halfway up. |
 | `trim` | Optional. A strut that crosses the boundary is `cut` back to its last grid point inside (the default), or left out with `drop`. |
 | `layer_height` | Optional. How many grid steps each drawing covers. The default is the cell's height. |
 
@@ -56,7 +56,7 @@ Each sample gets a folder named SHAPE_THICKNESS, whether it's ready or not.
 | points.csv | `id,x,y,z,x_mm,y_mm,z_mm,diameter_mm,in_midair` |
 | struts.csv | `id,from,to,angle_degrees,too_flat`, where `from` and `to` are ids of points. A strut tapers evenly between their diameters. |
 | layer-N.svg | Each layer from above, numbered from the bottom. Struts that are too flat are red, and points in midair are ringed. |
-| sheet.txt | Ready or not and why, sizes, estimated weight, and every point in midair and strut that's too flat. |
+| sheet.txt | Ready or not and why, the size and diameters as asked for and as built, estimated weight, and every point in midair and strut that's too flat. |
 
 A sample is ready if it has a strut, none of its struts is too flat, and each point above the base has a strut coming up to it from a lower point.
 
@@ -82,6 +82,6 @@ These are proved of a whole run:
 
 The proofs stop before the text. Reading the design, the weight, and all that's printed or written are only tested, including where the status appears:
 
-- A separate plain model is compared with generated families of up to three shapes in two thicknesses, with cells of up to 4 steps a side and shapes of up to 6. That covers the exit code, the lines that are printed, every column of both CSV files, and the sheet's verdict, cell size, diameters, counts and lists of faults. For each drawing, it covers the heading and how many struts and faults are shown.
+- A separate plain model is compared with generated families of up to three shapes in two thicknesses, with cells of up to 4 steps a side and shapes of up to 6. That covers the exit code, the lines that are printed, every column of both CSV files, and the sheet's verdict, cell size, size as built, diameters, counts and lists of faults. For each drawing, it covers the heading and how many struts and faults are shown.
 - In those families, a sheet's weight has to be its volume times the density, and the volume no more than that of all its rods. The volume itself is compared with known formulas for a few designs, and with a rough, separate measurement for generated ones.
 - The rest of the sheet, and where things are in a drawing, are tested on examples.

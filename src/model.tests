@@ -274,7 +274,7 @@ pub fn Expected.compare(self, points_csv: Str, struts_csv: Str, sheet: Str) {
   sides = [width, depth, height].map(side => @case.millimeters(side).without_trailing_zeros())
   diameters = @case.diameters.map(diameter => thousandths(diameter).without_trailing_zeros())
   expect lines.has("Cell {sides.join(" x ")} mm")
-  expect lines.has("Strut diameter {diameters.join(" to ")} mm, from bottom to top")
+  expect lines.has("Diameter asked for {diameters.join(" to ")} mm, from bottom to top")
   expect lines.has("Points {@spots.size.with_commas()}")
   expect lines.has("Struts {@bars.size.with_commas()}")
   expect lines.has("Loose struts removed {@loose_count.with_commas()}")

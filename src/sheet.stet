@@ -2,6 +2,7 @@
 import unicode
 import ./block { Block }
 import ./sample { Sample }
+import ./thickness { Millimeters }
 import ./weight { Estimate }
 
 // Points and struts have the numbers that they have in the CSV files.
@@ -31,15 +32,18 @@ fn reasons_not_ready(block: Block) -> List<Text> {
 fn facts(sample: Sample, estimate: Estimate) -> Text {
   design = sample.design
   cell = design.cell.size
-  diameters = sample.profile.map(diameter => diameter.text().without_trailing_zeros())
+  diameters = sample.profile.map(diameter => short(diameter))
   density = design.material.density_g_cm3.text().without_trailing_zeros()
-  rows: List<List<Text>> = [
-    ["Shape", describe_shape(sample)],
+  asked_for: List<List<Text>> = [
+    ["Shape asked for", describe_shape(sample)],
     ["Cell", describe_size(sample, [cell.width, cell.depth, cell.height])],
     ["Grid step", describe_size(sample, [1])],
-    ["Strut diameter", "{diameters.join(" to ")} mm, from bottom to top"],
+    ["Diameter asked for", "{diameters.join(" to ")} mm, from bottom to top"],
     ["Material", "{design.material.name}, {density} g/cm3"],
     ["Minimum angle", "{design.min_angle.text().without_trailing_zeros()} degrees above level"],
+  ]
+
+  totals: List<List<Text>> = [
     ["Points", sample.block.lattice.points.size.with_commas()],
     ["Struts", sample.block.lattice.struts.size.with_commas()],
     ["Loose struts removed", sample.block.loose_struts_removed.with_commas()],
@@ -47,7 +51,30 @@ fn facts(sample: Sample, estimate: Estimate) -> Text {
     ["Estimated weight", "{estimate.grams.to_fixed(3)} g"],
   ]
 
-  unicode.format_table(rows, [])
+  unicode.format_table(asked_for + as_built(sample) + totals, [])
+}
+
+// Trimming and loose fragments can leave a sample smaller than its shape, and a diameter that was
+// asked for is only built if there's a point at its height.
+fn as_built(sample: Sample) -> List<List<Text>> {
+  points = sample.block.lattice.points
+  if points.is_empty() { return [] }
+  sides = [
+    extremes(points.map(point => point.x)),
+    extremes(points.map(point => point.y)),
+    extremes(points.map(point => point.z)),
+  ].map(((low, high)) => high - low)
+  (thinnest, thickest) = extremes(points.map(point => sample.diameter_at(point)))
+  diameters = "{short(thinnest)} mm at the thinnest, {short(thickest)} mm at the thickest"
+  [
+    ["Size as built", "{describe_size(sample, sides)}, between the outermost points"],
+    ["Diameter as built", diameters],
+  ]
+}
+
+fn extremes<T: Ordered + Plain>(values: [T]) -> (T, T) {
+  (some(least), some(most)) = (values.min(), values.max()) else panic("there's a value")
+  (least, most)
 }
 
 fn describe_shape(sample: Sample) -> Text {
@@ -65,9 +92,10 @@ fn describe_shape(sample: Sample) -> Text {
 }
 
 fn describe_size(sample: Sample, lengths: [Int]) -> Text {
-  lengths.map(steps => sample.millimeters(steps).text().without_trailing_zeros()).join(" x ")
-    + " mm"
+  lengths.map(steps => short(sample.millimeters(steps))).join(" x ") + " mm"
 }
+
+fn short(length: Millimeters) -> Text { length.text().without_trailing_zeros() }
 
 fn midair_points(block: Block) -> Text {
   midair = Set.of(block.faults.midair_points)

@@ -8,12 +8,14 @@ test "a ready sample's sheet" {
   expect sheet([]) == """
     hut_taper: READY
 
-    Shape                 box, 2 x 0.5 mm, 2 mm high
+    Shape asked for       box, 2 x 0.5 mm, 2 mm high
     Cell                  2 x 2 x 2 mm
     Grid step             0.5 mm
-    Strut diameter        0.4 to 0.2 mm, from bottom to top
+    Diameter asked for    0.4 to 0.2 mm, from bottom to top
     Material              316L, 8 g/cm3
     Minimum angle         45 degrees above level
+    Size as built         2 x 0 x 2 mm, between the outermost points
+    Diameter as built     0.2 mm at the thinnest, 0.4 mm at the thickest
     Points                5
     Struts                4
     Loose struts removed  0
