@@ -2,6 +2,7 @@
 import ./block { Block }
 import ./design { Design }
 import ./grid { Point }
+import ./shape { Shape }
 import ./support { Slope }
 import ./thickness { Diameter, Millimeters, Profile }
 
@@ -32,7 +33,19 @@ pub spec fn Sample.belongs_to(self, family: Design) -> Bool {
 pub fn Sample.height(self) -> grid.Length { @block.shape.bounds().height }
 
 pub fn Sample.diameter_at(self, point: Point) -> Diameter {
+  claim if point.z == 0 { result == @profile[0] }
+  claim if point.z == height_asked_for(@block.shape) { result == @profile[@profile.size - 1] }
+  claim @profile.any(given => given <= result) and @profile.any(given => given >= result)
+
   thickness.diameter_at(@profile, point.z, @height())
+}
+
+spec fn height_asked_for(shape: Shape) -> Int {
+  match shape {
+    :box(box) => box.height
+    :cylinder(cylinder) => cylinder.height
+    :cone(cone) => cone.height
+  }
 }
 
 pub fn Sample.millimeters(self, grid_steps: Int) -> Millimeters { @design.grid_mm * grid_steps }
