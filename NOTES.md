@@ -4,6 +4,10 @@
 
 - **Does a strut that's too flat stop a sample from being ready?** The spec only says so of a point in midair. It calls such struts "too flat to print", so here it does. A printer that bridges level struts can be given a minimum angle of 0.
 - **Does trimming shorten a strut or leave it out?** The spec doesn't say. By default it's cut back to its last grid point inside the shape, and a design can ask for it to be dropped.
+- **Should a sample be ready if it falls far short of its shape?** Here it is, if what's left can be printed. A 50 mm block whose upper rows are loose is READY at 4.5 mm high, and so is one with nothing left but struts that lie on the base. Only the sheet shows it. The alternative is to require it to reach the top row of cells.
+- **Should a cell be refused if its struts cross between grid points?** Here it's accepted, and they aren't joined, though the printer would fuse them. A body-centered cell with an odd side is the usual case. With a side of 5 in a 4 x 4 x 15 box, 11 of its 12 struts are removed as loose and the last is READY. On a grid twice as fine, none is removed.
+- **Should a sample be ready if its waist falls between points, and so isn't built?** Here it is, and the sheet gives the diameters as built. The alternatives are to refuse it, or to add points at the waist, which the grid doesn't always have.
+- **Should there be a limit on the number of struts?** There's none, so a size that's mistyped by a few zeros takes about 200 MB more each second until memory runs out.
 - **Which file format does the printer's software read?** The spec names none, so points and struts are CSV.
 
 ## Rules that must always hold
@@ -27,5 +31,7 @@
 - A level strut doesn't support a point, even if the minimum angle is 0.
 - Diameters are set at points, so a waist that falls partway along a strut doesn't narrow it. The sheet gives the thinnest and thickest that are built.
 - The weight counts metal once wherever struts overlap, and leaves out what's below the base. It's good to about 0.2%, or a few percent where thousands of struts crowd together.
+- The sheet gives weight to the milligram and angles to 0.01 degrees. So a microscopic sample weighs 0.000 g, and a strut at 54.736 degrees is shown as 54.74 but is too flat for a limit of 54.74.
 - The same design always gives the same files.
-- The output folder's parent has to exist, and the folder can't be given as `.`.
+- The output folder's parent has to exist, and the folder can't be given as `.` or be a link.
+- A run that's killed leaves a folder named .partial-tree-of-FOLDER beside the output, which the next run into FOLDER removes.

@@ -14,7 +14,7 @@ Build it with `stet release -o out/lattice`, and run it on a design and a new or
 
 The round shapes fail because cutting leaves stubs that begin in midair. Change `"trim"` to `"drop"`, and they're ready too.
 
-It exits with 0 if every sample is ready, 1 if some aren't, 2 if the command or the design is wrong, and 3 if the folder can't be written. The folder appears whole or not at all, and nothing is ever overwritten.
+It exits with 0 if every sample is ready, 1 if some aren't, 2 if the command or the design is wrong, and 3 if the folder can't be written. Any other code means that it crashed, ran out of memory or couldn't print. The folder appears whole or not at all, and nothing is ever overwritten.
 
 ## The design
 
@@ -58,9 +58,9 @@ Each sample gets a folder named SHAPE_THICKNESS, whether it's ready or not.
 | layer-N.svg | Each layer from above, numbered from the bottom. Struts that are too flat are red, and points in midair are ringed. |
 | sheet.txt | Ready or not and why, the size and diameters as asked for and as built, estimated weight, and every point in midair and strut that's too flat. |
 
-A sample is ready if it has a strut, none of its struts is too flat, and each point above the base has a strut coming up to it from a lower point.
+A sample is ready if it has a strut, none of its struts is too flat, and each point above the base has a strut coming up to it from a lower point. It needn't fill its shape, so check the sheet's size as built.
 
-A million struts take about 5 seconds and 400 MB, and both grow in proportion.
+A million struts take about 5 seconds and 400 MB, and both grow in proportion. Cutting is slower on a very fine grid: a 250 mm cone of 10 mm cells takes about 14 seconds on a grid of 0.001 mm.
 
 ## What's proved, and what's only tested
 
@@ -68,7 +68,7 @@ These are proved of the lattice that's built for each sample, for any design tha
 
 - No point or strut is listed twice, and the points are exactly the ends of the struts. No two struts overlap along any part of their center lines, and two that pass through the same grid point both end there. That a strut is split only where another meets it is only tested.
 - Splitting the cell's struts loses none of their length and adds nothing. Tiling gives exactly the repeated pattern, trimmed as the design asks: `cut` keeps all of a strut's grid points that are inside, if there are at least two, and `drop` keeps just the struts whose ends are both inside.
-- The lattice has every one of those struts that connects to the base, and no others. The count of loose struts is the number that were left out.
+- The lattice has every one of those struts that connects to the base through shared points, and no others. Struts that cross between grid points share none. The count of loose struts is the number that were left out.
 - Both ends of every strut are inside the shape. Which points are inside is proved for a box, a cylinder, and the bottom and top of a cone. A cone's sloping side is only tested.
 - The points in midair are all found, and a sample that has one is never ready. It's ready, and its status is the word READY, exactly when it has a strut, no point in midair, and no strut that's judged too flat.
 - An upright strut is never judged too flat, and a level one above the base always is, unless the limit is level too. The angles in between, and converting the limit from degrees, are only tested.
