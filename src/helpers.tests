@@ -49,3 +49,33 @@ pub fn with_hut<T: Owned>(changes: [(Str, Str)], read_sample: fn(Sample) -> T) -
   for_each_sample(design.parse(source), sample => results.push(read_sample(sample)))
   results.pop() else panic("a design has a sample")
 }
+
+// A design in steel on a 1 mm grid, with struts of 0.5 mm, for a printer that manages 35 degrees.
+pub fn steel_design(cell: Str, shapes: [Text], trim: Str = "cut") -> Text {
+  """
+    \{"grid_mm": 1, "material": \{"name": "316L", "density_g_cm3": 8}, "min_angle_degrees": 35,
+    "cell": {cell}, "shapes": \{{shapes.join(", ")}}, "thickness_mm": \{"t": [0.5]},
+    "trim": "{trim}"}
+    """
+}
+
+pub fn box_json(name: Str, width: Int, depth: Int, height: Int) -> Text {
+  "\"{name}\": \{\"type\": \"box\", \"width\": {width}, \"depth\": {depth}, \"height\": {height}}"
+}
+
+// A cubic cell with one strut, which runs from its corner to `end`.
+pub fn one_strut_json(side: Int, end: (Int, Int, Int)) -> Text {
+  """
+    \{"size": [{side}, {side}, {side}], "struts": [["a", "b"]],
+    "points": \{"a": [0, 0, 0], "b": [{end.0}, {end.1}, {end.2}]}}
+    """
+}
+
+pub fn body_centered_json(side: Int) -> Text {
+  cell = """
+    \{"size": [N, N, N], "struts": [["a", "g"], ["b", "h"], ["c", "e"], ["d", "f"]],
+    "points": \{"a": [0, 0, 0], "b": [N, 0, 0], "c": [N, N, 0], "d": [0, N, 0],
+    "e": [0, 0, N], "f": [N, 0, N], "g": [N, N, N], "h": [0, N, N]}}
+    """
+  cell.replace("N", "{side}")
+}

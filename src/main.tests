@@ -2,7 +2,7 @@
 import server/scenarios {
   CommandResult, check_all_or_nothing, check_concurrent, read_file, run_command, write_file,
 }
-import ./helpers { hut_design }
+import ./helpers { body_centered_json, box_json, hut_design, one_strut_json, steel_design }
 import ./model { Expected, Family }
 
 fn with_tool(scene: fn()) {
@@ -66,6 +66,66 @@ test "one sample in midair makes the exit code 1, wherever it is in the family" 
 }
 
 fn written(path: Str) -> Text { read_file(path) else panic("the file was written") }
+
+fn run_design(source: Str) -> CommandResult {
+  write_file("design.json", source)
+  run_command("design.json out")
+}
+
+test "a stump isn't ready, and its files say so" with scenarios {
+  shapes = [box_json("tall", 20, 20, 100), box_json("low", 20, 20, 10)]
+  posts = steel_design(one_strut_json(10, (0, 0, 9)), shapes)
+    .replace(`"grid_mm": 1`, `"grid_mm": 0.5`)
+    .replace(`"t": [0.5]`, `"even": [0.5], "taper": [0.8, 0.4]`)
+  with_tool(() => {
+    expect run_design(posts) == CommandResult {
+      exit_code: 1,
+      stdout: "tall_even: NOT READY\ntall_taper: NOT READY\nlow_even: READY\nlow_taper: READY\n",
+    }
+
+    expect written("out/tall_even/sheet.txt").starts_with(
+      "tall_even: NOT READY\n- The lattice stops at 4.5 mm of the 50 mm asked for.\n\n"
+    )
+    expect written("out/tall_even/layer-10.svg").contains(">tall_even: NOT READY<")
+    expect written("out/tall_even/struts.csv") == written("out/low_even/struts.csv")
+  })
+}
+
+// The second row's post is loose. Trimming leaves it 1 or 2 steps high, so the top drops by 3 or 4.
+test "a sample is short once its top has dropped by a whole cell" with scenarios {
+  shapes = [box_json("five", 4, 4, 5), box_json("six", 4, 4, 6)]
+  with_tool(() => {
+    expect run_design(steel_design(one_strut_json(4, (0, 0, 2)), shapes))
+      == CommandResult { exit_code: 1, stdout: "five_t: READY\nsix_t: NOT READY\n" }
+  })
+}
+
+test "a sample that only lies on the base isn't ready, even if nothing was loose" with scenarios {
+  shapes = [box_json("thin", 8, 8, 3), box_json("cube", 8, 8, 8)]
+  with_tool(() => {
+    expect run_design(steel_design(one_strut_json(4, (4, 0, 0)), shapes))
+      == CommandResult { exit_code: 1, stdout: "thin_t: NOT READY\ncube_t: NOT READY\n" }
+    expect written("out/thin_t/sheet.txt")
+      .starts_with("thin_t: NOT READY\n- The lattice stops at 0 mm of the 3 mm asked for.\n\n")
+  })
+}
+
+test "struts that cross between grid points are accepted, but can leave a stump" with scenarios {
+  shapes = [box_json("sliver", 4, 4, 15), box_json("cube", 15, 15, 15)]
+  with_tool(() => {
+    expect run_design(steel_design(body_centered_json(5), shapes))
+      == CommandResult { exit_code: 1, stdout: "sliver_t: NOT READY\ncube_t: READY\n" }
+  })
+}
+
+test "height that's lost to trimming doesn't make a sample short" with scenarios {
+  spire: Text = `"spire": {"type": "cone", "bottom_diameter": 16, "top_diameter": 0, "height": 30}`
+  shapes = [spire, box_json("odd", 15, 15, 15)]
+  with_tool(() => {
+    expect run_design(steel_design(body_centered_json(4), shapes, trim: "drop"))
+      == CommandResult { stdout: "spire_t: READY\nodd_t: READY\n" }
+  })
+}
 
 test "a whole family agrees with a plain model" (family: Family) with scenarios {
   if family.settings.bars().is_empty() { return }

@@ -69,6 +69,17 @@ test "a sheet shows that a sample stops short of its shape's top" {
   expect stunted.contains("Diameter as built     0.38 mm at the thinnest, 0.4 mm at the thickest\n")
 }
 
+test "a short sample's reason comes after its others" {
+  expect sheet([(`"height": 4`, `"height": 40`), ("[2, 0, 4]", "[2, 0, 1]")]).starts_with("""
+    hut_taper: NOT READY
+    - 1 point would begin in midair.
+    - 2 struts are too flat to print.
+    - The lattice stops at 1 mm of the 20 mm asked for.
+
+
+    """)
+}
+
 test "round shapes are described" {
   box = `"box", "width": 4, "depth": 1`
   expect sheet([(box, `"cylinder", "diameter": 20`)])
