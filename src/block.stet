@@ -32,6 +32,15 @@ pub fn Block.new(cell: Cell, shape: Shape, trim: Trim, limit: Slope) -> Block {
   claim result.lattice.struts.size + result.loose_struts_removed
     == tiling.tile(cell, shape, trim).size
 
+  // A ready block rises from the base, to less than a cell below all that trimming left.
+  claim if result.is_ready() {
+    any point in result.lattice.points {
+      point.z > 0 and every strut in tiling.tile(cell, shape, trim) {
+        max(strut.low.z, strut.high.z) - point.z < cell.size.height
+      }
+    }
+  }
+
   struts = tiling.tile(cell, shape, trim)
   lattice = Lattice.without_loose_fragments(struts)
   faults = support.find_faults(lattice, limit)

@@ -94,6 +94,8 @@ fn thousandths(count: Int) -> Text { "{count / 1000}.{(count % 1000).zero_pad(3)
 
 fn Case.millimeters(self, steps: Int) -> Text { thousandths(steps * @settings.grid) }
 
+fn Case.length(self, steps: Int) -> Text { @millimeters(steps).without_trailing_zeros() }
+
 // In millimeters, before rounding. Each given diameter counts for less the further away it is.
 fn Case.diameter(self, spot: Spot) -> F64 {
   position = F64(spot.2) / F64(@solid.sides.2) * F64(@diameters.size - 1)
@@ -210,6 +212,8 @@ fn is_in_midair(spot: Spot, bars: [Bar]) -> Bool {
   spot.2 > 0 and not bars.any(((a, b)) => (a == spot and b.2 < a.2) or (b == spot and a.2 < b.2))
 }
 
+fn highest(bars: [Bar]) -> Int { bars.flat_map(((a, b)) => [a.2, b.2]).max() else 0 }
+
 // What the model says that a sample holds.
 pub type Expected {
   case: Case,
@@ -218,6 +222,7 @@ pub type Expected {
   midair: List<Spot>,
   flat: List<Bar>,
   loose_count: Int,
+  top_after_trimming: Int,
 }
 
 pub fn Expected.new(case: Case) -> Expected {
@@ -228,21 +233,47 @@ pub fn Expected.new(case: Case) -> Expected {
     midair: spots.filter(spot => is_in_midair(spot, bars)),
     flat: bars.filter(bar => case.is_too_flat(bar)),
     loose_count: trimmed.size - bars.size,
+    top_after_trimming: highest(trimmed.keys()),
     case,
     bars,
     spots,
   }
 }
 
+fn Expected.is_short(self) -> Bool {
+  lowered_by = @top_after_trimming - highest(@bars)
+  not @bars.is_empty() and (@spots.all(spot => spot.2 == 0) or lowered_by >= @case.settings.cell.2)
+}
+
 pub fn Expected.is_ready(self) -> Bool {
-  not @bars.is_empty() and @midair.is_empty() and @flat.is_empty()
+  not @bars.is_empty() and @midair.is_empty() and @flat.is_empty() and not @is_short()
+}
+
+// The lines that follow the verdict on the sheet.
+fn Expected.reasons(self) -> List<Text> {
+  if @bars.is_empty() { return ["- No strut connects to the base."] }
+  (built, asked) = (@case.length(highest(@bars)), @case.length(@case.solid.sides.2))
+  var reasons = List<Text>()
+  if not @midair.is_empty() {
+    reasons.push("- {@midair.size.with_noun("point", "points")} would begin in midair.")
+  }
+
+  if not @flat.is_empty() {
+    reasons.push("- {@flat.size.with_noun("strut is", "struts are")} too flat to print.")
+  }
+
+  if @is_short() {
+    reasons.push("- The lattice stops at {built} mm of the {asked} mm asked for.")
+  }
+
+  reasons
 }
 
 pub fn Expected.verdict(self) -> Text {
   "{@case.name}: {if @is_ready() { "READY" } else { "NOT READY" }}"
 }
 
-// Compares every column of the two CSV files, and the sheet's verdict, sizes, counts and faults.
+// Compares all of the two CSV files, and the sheet's verdict, reasons, sizes, counts and faults.
 pub fn Expected.compare(self, points_csv: Str, struts_csv: Str, sheet: Str) {
   var written = Map<Text, Spot>(), midair_rows = List<Text>()
   for index, row in rows(points_csv) {
@@ -270,8 +301,9 @@ pub fn Expected.compare(self, points_csv: Str, struts_csv: Str, sheet: Str) {
 
   lines = sheet.lines().map(line => line.words().list().join(" "))
   expect lines[0] == @verdict()
+  expect lines.filter(line => line.starts_with("- ")) == @reasons()
   (width, depth, height) = @case.settings.cell
-  sides = [width, depth, height].map(side => @case.millimeters(side).without_trailing_zeros())
+  sides = [width, depth, height].map(side => @case.length(side))
   diameters = @case.diameters.map(diameter => thousandths(diameter).without_trailing_zeros())
   expect lines.has("Cell {sides.join(" x ")} mm")
   expect lines.has("Diameter asked for {diameters.join(" to ")} mm, from bottom to top")
