@@ -4,7 +4,6 @@
 
 - **Does a strut that's too flat stop a sample from being ready?** The spec only says so of a point in midair. It calls such struts "too flat to print", so here it does. A printer that bridges level struts can be given a minimum angle of 0.
 - **Does trimming shorten a strut or leave it out?** The spec doesn't say. By default it's cut back to its last grid point inside the shape, and a design can ask for it to be dropped.
-- **Should a sample be ready if it falls far short of its shape?** Here it is, if what's left can be printed. A 50 mm block whose upper rows are loose is READY at 4.5 mm high, and so is one with nothing left but struts that lie on the base. Only the sheet shows it. The alternative is to require it to reach the top row of cells.
 - **Should a cell be refused if its struts cross between grid points?** Here it's accepted, and they aren't joined, though the printer would fuse them. A body-centered cell with an odd side is the usual case. With a side of 5 in a 4 x 4 x 15 box, 11 of its 12 struts are removed as loose and the last is READY. On a grid twice as fine, none is removed.
 - **Should a sample be ready if its waist falls between points, and so isn't built?** Here it is, and the sheet gives the diameters as built. The alternatives are to refuse it, or to add points at the waist, which the grid doesn't always have.
 - **Should there be a limit on the number of struts?** There's none, so a size that's mistyped by a few zeros takes about 200 MB more each second until memory runs out.
@@ -18,6 +17,7 @@
 4. A sample with a point that would begin in midair is never marked ready.
 5. Every strut that's too flat to print is on the sample's sheet, and that sample isn't marked ready.
 6. A run never leaves me half a family, or new files mixed with old ones, and never deletes a file of mine.
+7. A short sample is never marked ready, and its sheet says why.
 
 ## Other rules
 

@@ -58,7 +58,9 @@ Each sample gets a folder named SHAPE_THICKNESS, whether it's ready or not.
 | layer-N.svg | Each layer from above, numbered from the bottom. Struts that are too flat are red, and points in midair are ringed. |
 | sheet.txt | Ready or not and why, the size and diameters as asked for and as built, estimated weight, and every point in midair and strut that's too flat. |
 
-A sample is ready if it has a strut, none of its struts is too flat, and each point above the base has a strut coming up to it from a lower point. It needn't fill its shape, so check the sheet's size as built.
+A sample is ready if it has a strut, isn't short, none of its struts is too flat, and each point above the base has a strut coming up to it from a lower point.
+
+A sample that has a strut is *short* if none of its points is above the base, or if removing loose fragments lowered its highest point by the cell's height or more. Its sheet then says where the lattice stops. What's lost to trimming, such as the tip of a cone, doesn't count, and nor does lost width. So a ready sample needn't fill its shape: check the sheet's size as built.
 
 A million struts take about 5 seconds and 400 MB, and both grow in proportion. Cutting is slower on a very fine grid: a 250 mm cone of 10 mm cells takes about 14 seconds on a grid of 0.001 mm.
 
@@ -70,7 +72,8 @@ These are proved of the lattice that's built for each sample, for any design tha
 - Splitting the cell's struts loses none of their length and adds nothing. Tiling gives exactly the repeated pattern, trimmed as the design asks: `cut` keeps all of a strut's grid points that are inside, if there are at least two, and `drop` keeps just the struts whose ends are both inside.
 - The lattice has every one of those struts that connects to the base through shared points, and no others. Struts that cross between grid points share none. The count of loose struts is the number that were left out.
 - Both ends of every strut are inside the shape. Which points are inside is proved for a box, a cylinder, and the bottom and top of a cone. A cone's sloping side is only tested.
-- The points in midair are all found, and a sample that has one is never ready. It's ready, and its status is the word READY, exactly when it has a strut, no point in midair, and no strut that's judged too flat.
+- The points in midair are all found, and a sample that has one is never ready. It's ready, and its status is the word READY, exactly when it has a strut, isn't short, and has no point in midair and no strut that's judged too flat.
+- A short sample is never ready, and no other sample is judged short. That its sheet says why is only tested.
 - An upright strut is never judged too flat, and a level one above the base always is, unless the limit is level too. The angles in between, and converting the limit from degrees, are only tested.
 - The diameter is the first one given at the base, the last one at the top, and never outside the range given. Its value in between is only tested.
 
@@ -82,6 +85,6 @@ These are proved of a whole run:
 
 The proofs stop before the text. Reading the design, the weight, and all that's printed or written are only tested, including where the status appears:
 
-- A separate plain model is compared with generated families of up to three shapes in two thicknesses, with cells of up to 4 steps a side and shapes of up to 6. That covers the exit code, the lines that are printed, every column of both CSV files, and the sheet's verdict, cell size, size as built, diameters, counts and lists of faults. For each drawing, it covers the heading and how many struts and faults are shown.
+- A separate plain model is compared with generated families of up to three shapes in two thicknesses, with cells of up to 4 steps a side and shapes of up to 6. That covers the exit code, the lines that are printed, every column of both CSV files, and the sheet's verdict, reasons, cell size, size as built, diameters, counts and lists of faults. For each drawing, it covers the heading and how many struts and faults are shown.
 - In those families, a sheet's weight has to be its volume times the density, and the volume no more than that of all its rods. The volume itself is compared with known formulas for a few designs, and with a rough, separate measurement for generated ones.
 - The rest of the sheet, and where things are in a drawing, are tested on examples.

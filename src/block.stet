@@ -1,6 +1,7 @@
 // A shape that's been filled with the cell and inspected. Samples that differ only in thickness
 // share one.
 import ./cell { Cell }
+import ./grid { Length, Strut }
 import ./lattice { Lattice }
 import ./shape { Shape }
 import ./support { Faults, Slope }
@@ -10,6 +11,7 @@ pub type Block {
   pub readonly shape: Shape,
   pub readonly lattice: Lattice,
   pub readonly loose_struts_removed: Int,
+  pub readonly short_at: Int?,  // The height of its highest point, if it's short.
   pub readonly limit: Slope,
   pub readonly faults: Faults,
 }
@@ -41,10 +43,32 @@ pub fn Block.new(cell: Cell, shape: Shape, trim: Trim, limit: Slope) -> Block {
     }
   }
 
+  // Nothing else is short: a block with no strut isn't, and nor is one that reaches that high.
+  claim if result.short_at is some(top) {
+    (any point in result.lattice.points { point.z == top })
+      and (every point in result.lattice.points { point.z <= top })
+      and (top == 0
+        or any strut in tiling.tile(cell, shape, trim) { strut.high.z - top >= cell.size.height })
+  }
+
   struts = tiling.tile(cell, shape, trim)
   lattice = Lattice.without_loose_fragments(struts)
   faults = support.find_faults(lattice, limit)
-  Block { shape, loose_struts_removed: struts.size - lattice.struts.size, lattice, limit, faults }
+  Block {
+    shape,
+    loose_struts_removed: struts.size - lattice.struts.size,
+    short_at: top_if_short(lattice, struts, cell.size.height),
+    lattice,
+    limit,
+    faults,
+  }
+}
+
+// A lattice is short if it never leaves the base, or if it lost a cell's height with its loose
+// fragments. That's measured from the trimmed struts, since no lattice fills the tip of a cone.
+fn top_if_short(lattice: Lattice, trimmed: Set<Strut>, cell_height: Length) -> Int? {
+  top = try lattice.points.map(point => point.z).max()
+  if top == 0 or trimmed.any(strut => strut.high.z - top >= cell_height) { top } else { none }
 }
 
 pub fn Block.is_ready(self) -> Bool {
@@ -56,9 +80,10 @@ pub fn Block.is_ready(self) -> Bool {
     }
   }
 
-  // A block is ready exactly when there's something to print, and all of it can be printed.
+  // A block is ready exactly when it has a strut, isn't short, and can all be printed.
   claim result
     == (@lattice.struts.size > 0
+      and @short_at is none
       and (every point in @lattice.points { support.is_supported(point, @lattice.struts) })
       and (every strut in @lattice.struts { not support.is_too_flat(strut, @limit) }))
 
@@ -73,6 +98,7 @@ pub fn Block.is_ready(self) -> Bool {
   }
 
   not @lattice.struts.is_empty()
+    and @short_at is none
     and @faults.midair_points.is_empty()
     and @faults.flat_struts.is_empty()
 }

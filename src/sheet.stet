@@ -9,11 +9,12 @@ import ./weight { Estimate }
 pub fn render(sample: Sample, estimate: Estimate) -> Text {
   block = sample.block
   var sheet = "{sample.name}: {block.status()}\n"
-  for reason in reasons_not_ready(block) { sheet.add("- {reason}\n") }
+  for reason in reasons_not_ready(sample) { sheet.add("- {reason}\n") }
   sheet + "\n" + facts(sample, estimate) + midair_points(block) + flat_struts(block)
 }
 
-fn reasons_not_ready(block: Block) -> List<Text> {
+fn reasons_not_ready(sample: Sample) -> List<Text> {
+  block = sample.block
   midair = block.faults.midair_points.size
   flat = block.faults.flat_struts.size
   var reasons = List<Text>()
@@ -24,6 +25,11 @@ fn reasons_not_ready(block: Block) -> List<Text> {
 
   if flat > 0 {
     reasons.push("{flat.with_noun("strut is", "struts are")} too flat to print.")
+  }
+
+  if block.short_at is some(top) {
+    (built, asked_for) = (describe_size(sample, [top]), describe_size(sample, [sample.height()]))
+    reasons.push("The lattice stops at {built} of the {asked_for} asked for.")
   }
 
   reasons
