@@ -1,8 +1,14 @@
-import ./helpers { box, hut_design, strut }
+import ./helpers {
+  body_centered_json, box, box_json, hut_design, one_strut_json, steel_design, strut,
+}
+
+fn verdict(source: Str) -> Text {
+  _ = parse(source) catch e { return e.message }
+  "accepted"
+}
 
 fn complaint(original: Str, replacement: Str) -> Text {
-  _ = parse(hut_design.replace(original, replacement)) catch e { return e.message }
-  "accepted"
+  verdict(hut_design.replace(original, replacement))
 }
 
 test "a design is read" {
@@ -53,4 +59,40 @@ test "what's missing, misspelled or repeated is named" {
   expect complaint("[0.4, 0.2]", "[]") == `"thickness_mm.*, line 11": needs at least one diameter`
   expect complaint(`"taper": [0.4, 0.2]`, "") == `"thickness_mm": needs at least one entry`
   expect complaint(`"right": [`, `"left": [`) == `"cell.points.*, line 7": appears twice`
+}
+
+fn too_large(name: Str, count: Str) -> Text {
+  "\"shapes.{name}\": is too large: it counts as {count} struts, and the limit is 5,000,000"
+}
+
+test "the first shape that's too large is named" {
+  shapes = [
+    box_json("cube", 32, 32, 32),
+    box_json("slab", 32_000, 32_000, 32),
+    box_json("block", 32_000, 32_000, 32_000),
+  ]
+  expect verdict(steel_design(body_centered_json(8), shapes)) == too_large("slab", "256,000,000")
+}
+
+test "exactly 5,000,000 struts are allowed, and part of a cell counts as a whole one" {
+  cell = one_strut_json(2, (2, 2, 2))
+  expect verdict(steel_design(cell, [box_json("edge", 1, 10_000, 2000)])) == "accepted"
+  expect verdict(steel_design(cell, [box_json("ribbon", 1, 10_001, 2000)]))
+    == too_large("ribbon", "5,001,000")
+
+  // 3 x 47 x 35,461 is 5,000,001.
+  expect verdict(steel_design(cell, [box_json("over", 6, 94, 70_922)]))
+    == too_large("over", "5,000,001")
+}
+
+// The four diagonals are split into eight pieces.
+test "struts are counted as they're listed" {
+  expect verdict(steel_design(body_centered_json(2), [box_json("s", 200, 200, 250)])) == "accepted"
+}
+
+test "a count that doesn't fit in 64 bits is given in full" {
+  cell =
+    one_strut_json(1, (0, 0, 1)).replace(`["a", "b"]`, `["a", "b"], `.repeat(19) + `["a", "b"]`)
+  expect verdict(steel_design(cell, [box_json("vast", 1_000_000, 1_000_000, 1_000_000)]))
+    == too_large("vast", "20,000,000,000,000,000,000")
 }
