@@ -44,6 +44,14 @@ data CellFile {
 
 pub fn parse(source: [u8]) -> Design {
   file = json.decode_strict<DesignFile>(source) catch e { fail Invalid { message: "{e}" } }
+  from_file(file)
+}
+
+fn from_file(file: DesignFile) -> Design {
+  // Over the limit, there's no design to build, and not even its cell is built.
+  claim if succeeds { is_within_limit(result.shapes, file.cell) }
+  claim before Cell.new(_, _) { is_within_limit(file.shapes, file.cell) }
+
   check_names("shapes", file.shapes.keys())
   check_names("thickness_mm", file.thickness_mm.keys())
   Design {
@@ -56,6 +64,19 @@ pub fn parse(source: [u8]) -> Design {
     profiles: file.thickness_mm,
     layer_height: file.layer_height else file.cell.size.2,
   }
+}
+
+spec fn is_within_limit(shapes: Map<Text, Shape>, cell: CellFile) -> Bool {
+  every _, shape in shapes { strut_count(shape, cell) <= 5_000_000 }
+}
+
+// The struts that are listed in the cell, for each cell in the box around the shape. There can be
+// 10^18 cells, so the count may not fit in an Int.
+fn strut_count(shape: Shape, cell: CellFile) -> i128 {
+  bounds = shape.bounds()
+  (width, depth, height) = cell.size
+  i128(cell.struts.size) * bounds.width.ceil_div(width) * bounds.depth.ceil_div(depth)
+    * bounds.height.ceil_div(height)
 }
 
 fn invalid(place: Str, problem: Str) -> Invalid {

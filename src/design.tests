@@ -90,9 +90,56 @@ test "struts are counted as they're listed" {
   expect verdict(steel_design(body_centered_json(2), [box_json("s", 200, 200, 250)])) == "accepted"
 }
 
+// A cell that lists the same short post several times.
+fn posts_json(size: Sides, listed: Int) -> Text {
+  """
+    \{"size": [{size.0}, {size.1}, {size.2}], "points": \{"a": [0, 0, 0], "b": [0, 0, 1]},
+    "struts": [{List.filled(listed, `["a", "b"]`).join(", ")}]}
+    """
+}
+
 test "a count that doesn't fit in 64 bits is given in full" {
-  cell =
-    one_strut_json(1, (0, 0, 1)).replace(`["a", "b"]`, `["a", "b"], `.repeat(19) + `["a", "b"]`)
+  cell = posts_json((1, 1, 1), listed: 20)
   expect verdict(steel_design(cell, [box_json("vast", 1_000_000, 1_000_000, 1_000_000)]))
     == too_large("vast", "20,000,000,000,000,000,000")
+}
+
+type Sides = (Length, Length, Length)
+type Listed = Int where 1 <= it <= 30
+type Form = box | cylinder | cone
+type Solids = List<(Form, Sides)> where 1 <= it.size <= 3
+
+// Returns the shape's JSON, and the sides of the box around it.
+fn describe(form: Form, sides: Sides) -> (Text, Sides) {
+  (a, b, height) = sides
+  (across, around) = match form {
+    :box => ("\"width\": {a}, \"depth\": {b}", (a, b, height))
+    :cylinder => ("\"diameter\": {a}", (a, a, height))
+    :cone => ("\"bottom_diameter\": {a}, \"top_diameter\": {b}", (max(a, b), max(a, b), height))
+  }
+
+  ("\{\"type\": \"{form.name}\", {across}, \"height\": {height}}", around)
+}
+
+test "a design of any size is refused exactly when a shape is over the limit" (
+  cell: Sides,
+  listed: Listed,
+  solids: Solids,
+) {
+  var shapes = List<Text>(), refusals = List<Text>()
+  for index, (form, sides) in solids {
+    (shape, around) = describe(form, sides)
+    shapes.push("\"s{index}\": {shape}")
+    var count = i128(listed)
+    for (side, step) in [(around.0, cell.0), (around.1, cell.1), (around.2, cell.2)] {
+      count *= side / step + if side % step == 0 { 0 } else { 1 }
+    }
+
+    if count > 5_000_000 {
+      refusals.push(too_large("s{index}", count.text().with_commas()))
+    }
+  }
+
+  source = steel_design(posts_json(cell, listed), shapes)
+  expect verdict(source) == (refusals.first() else "accepted")
 }

@@ -36,6 +36,11 @@ fn read_design(file: cli.File) -> Design {
 
 // Returns whether every sample is ready.
 fn run(options: Options) -> Bool {
+  // Only a design that has been accepted is built and written.
+  claim before output.save_family(saved, _) {
+    any design.parse(_) returned accepted { identical(saved, accepted) }
+  }
+
   family = read_design(options.design)
   outcomes = output.save_family(family, options.folder.path()) catch e {
     advice = if e.code == "exists" { ". Name a new or empty folder" } else { "" }
