@@ -6,7 +6,6 @@
 - **Does trimming shorten a strut or leave it out?** The spec doesn't say. By default it's cut back to its last grid point inside the shape, and a design can ask for it to be dropped.
 - **Should a cell be refused if its struts cross between grid points?** Here it's accepted, and they aren't joined, though the printer would fuse them. A body-centered cell with an odd side is the usual case. With a side of 5 in a 4 x 4 x 15 box, 11 of its 12 struts are removed as loose and the last is READY. On a grid twice as fine, none is removed.
 - **Should a sample be ready if its waist falls between points, and so isn't built?** Here it is, and the sheet gives the diameters as built. The alternatives are to refuse it, or to add points at the waist, which the grid doesn't always have.
-- **Should there be a limit on the number of struts?** There's none, so a size that's mistyped by a few zeros takes about 200 MB more each second until memory runs out.
 - **Which file format does the printer's software read?** The spec names none, so points and struts are CSV.
 
 ## Rules that must always hold
@@ -18,6 +17,7 @@
 5. Every strut that's too flat to print is on the sample's sheet, and that sample isn't marked ready.
 6. A run never leaves me half a family, or new files mixed with old ones, and never deletes a file of mine.
 7. A short sample is never marked ready, and its sheet says why.
+8. A design over the limit on struts is refused before anything is built or written.
 
 ## Other rules
 
@@ -32,6 +32,7 @@
 - Diameters are set at points, so a waist that falls partway along a strut doesn't narrow it. The sheet gives the thinnest and thickest that are built.
 - The weight counts metal once wherever struts overlap, and leaves out what's below the base. It's good to about 0.2%, or a few percent where thousands of struts crowd together.
 - The sheet gives weight to the milligram and angles to 0.01 degrees. So a microscopic sample weighs 0.000 g, and a strut at 54.736 degrees is shown as 54.74 but is too flat for a limit of 54.74.
+- The limit on struts is for each shape, not for the family. It counts struts as they're listed, before they're split, shared or trimmed, so a sample can have more or fewer.
 - The same design always gives the same files.
 - The output folder's parent has to exist, and the folder can't be given as `.` or be a link.
 - A run that's killed leaves a folder named .partial-tree-of-FOLDER beside the output, which the next run into FOLDER removes.

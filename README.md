@@ -47,6 +47,8 @@ Sizes and positions are whole grid steps, up to 1,000,000. The base is at z = 0.
 
 The names of shapes and thicknesses use lower-case letters, digits and hyphens.
 
+A shape may count as at most 5,000,000 struts. To count them, divide each side of the box around it by the cell's, round each up, and multiply the three by the number of struts listed in the cell. If any shape is over the limit, the command names the first, writes nothing and exits with 2.
+
 ## What it writes
 
 Each sample gets a folder named SHAPE_THICKNESS, whether it's ready or not.
@@ -80,10 +82,11 @@ These are proved of the lattice that's built for each sample, for any design tha
 These are proved of a whole run:
 
 - Each sample is built from the shape and the thickness that its name says, with the design's other settings. That no sample is skipped is only tested.
+- A design with a shape that counts as more than 5,000,000 struts is refused before its cell or any sample is built, and before anything is written. That check refuses no other design. Working out the count, and which shape the message names, are only tested.
 - It never exits with 0 after writing a sample that isn't ready. When it gives each of the other codes is only tested.
 - It changes the disk only by one call to Stet's library, to save a folder, and never lets that call replace a folder that's in use. That the folder then appears whole or not at all is the library's job. It's tested here against kills, power cuts, disk faults and a second run at the same time.
 
-The proofs stop before the text. Reading the design, the weight, and all that's printed or written are only tested, including where the status appears:
+The proofs stop before the text. The rest of reading the design, the weight, and all that's printed or written are only tested, including where the status appears:
 
 - A separate plain model is compared with generated families of up to three shapes in two thicknesses, with cells of up to 4 steps a side and shapes of up to 6. That covers the exit code, the lines that are printed, every column of both CSV files, and the sheet's verdict, reasons, cell size, size as built, diameters, counts and lists of faults. For each drawing, it covers the heading and how many struts and faults are shown.
 - In those families, a sheet's weight has to be its volume times the density, and the volume no more than that of all its rods. The volume itself is compared with known formulas for a few designs, and with a rough, separate measurement for generated ones.

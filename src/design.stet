@@ -7,6 +7,9 @@ import ./support { Degrees }
 import ./thickness { Millimeters, Profile }
 import ./tiling { Trim }
 
+// The most struts that a shape may count as. It stops a mistyped size from using up the memory.
+const max_struts = 5_000_000
+
 pub data Design {
   grid_mm: GridStep,
   material: Material,
@@ -54,6 +57,7 @@ fn from_file(file: DesignFile) -> Design {
 
   check_names("shapes", file.shapes.keys())
   check_names("thickness_mm", file.thickness_mm.keys())
+  check_sizes(file.shapes, file.cell)
   Design {
     grid_mm: file.grid_mm,
     material: file.material,
@@ -63,6 +67,21 @@ fn from_file(file: DesignFile) -> Design {
     shapes: file.shapes,
     profiles: file.thickness_mm,
     layer_height: file.layer_height else file.cell.size.2,
+  }
+}
+
+fn check_sizes(shapes: Map<Text, Shape>, cell: CellFile) {
+  claim succeeds == is_within_limit(shapes, cell)
+
+  for name, shape in shapes {
+    count = strut_count(shape, cell)
+    if count > max_struts {
+      (struts, limit) = (count.text().with_commas(), max_struts.with_commas())
+      fail invalid(
+        "shapes.{name}",
+        "is too large: it counts as {struts} struts, and the limit is {limit}",
+      )
+    }
   }
 }
 

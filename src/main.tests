@@ -220,6 +220,19 @@ test "a design that's missing or wrong writes nothing" with scenarios {
   })
 }
 
+test "one shape that's too large stops the whole family" with scenarios {
+  shapes = [box_json("cube", 32, 32, 32), box_json("slab", 32_000, 32_000, 32)]
+  with_tool(() => {
+    expect run_design(steel_design(body_centered_json(8), shapes)) == CommandResult {
+      exit_code: 2,
+      stderr: "lattice: design.json: \"shapes.slab\": is too large: "
+        + "it counts as 256,000,000 struts, and the limit is 5,000,000\n",
+    }
+
+    expect read_file("out/cube_t/points.csv") is none
+  })
+}
+
 test "a folder that's in use is left alone" with scenarios {
   with_tool(() => {
     write_file("out/results.txt", "crushed at 4 kN")

@@ -1,5 +1,6 @@
 #!/bin/sh
-# Builds a sample far larger than a test piece, and one at the largest numbers that a design allows.
+# Builds a sample far larger than a test piece, one at the largest numbers that a design allows, and
+# one at the limit on struts.
 set -eu
 
 # Prints a body-centered design, given the grid step, the cell's side, the shape and the diameters.
@@ -28,3 +29,30 @@ code=0
 "$PROGRAM" vast.json vast || code=$?
 [ "$code" = 1 ]
 grep -q 'Loose struts removed  8$' vast/s_t/sheet.txt
+
+# Prints a design that's too thin to keep any strut, given its shape's name and depth.
+ribbon() {
+  cat <<END
+{"grid_mm": 1, "material": {"name": "316L", "density_g_cm3": 8}, "min_angle_degrees": 35,
+ "cell": {"size": [2, 2, 2], "points": {"a": [0, 0, 0], "b": [2, 2, 2]}, "struts": [["a", "b"]]},
+ "shapes": {"$1": {"type": "box", "width": 1, "depth": $2, "height": 2000}},
+ "thickness_mm": {"t": [0.5]}, "trim": "drop", "layer_height": 2000}
+END
+}
+
+# 1 x 5000 x 1000 cells are exactly at the limit.
+ribbon edge 10000 > edge.json
+code=0
+"$PROGRAM" edge.json edge > out || code=$?
+[ "$code" = 1 ]
+[ "$(cat out)" = "edge_t: NOT READY" ]
+
+# One more step is refused, and leaves nothing behind.
+ribbon ribbon 10001 > ribbon.json
+mkdir refused
+code=0
+"$PROGRAM" ribbon.json refused/family > out 2> err || code=$?
+[ "$code" = 2 ]
+[ ! -s out ]
+[ -z "$(ls -A refused)" ]
+grep -qF '"shapes.ribbon": is too large: it counts as 5,001,000 struts' err
