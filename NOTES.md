@@ -2,11 +2,7 @@
 
 ## Open questions
 
-- **Does a strut that's too flat stop a sample from being ready?** The spec only says so of a point in midair. It calls such struts "too flat to print", so here it does. A printer that bridges level struts can be given a minimum angle of 0.
-- **Does trimming shorten a strut or leave it out?** The spec doesn't say. By default it's cut back to its last grid point inside the shape, and a design can ask for it to be dropped.
-- **Should a cell be refused if its struts cross between grid points?** Here it's accepted, and they aren't joined, though the printer would fuse them. A body-centered cell with an odd side is the usual case. With a side of 5 in a 4 x 4 x 15 box, 11 of its 12 struts are removed as loose and the last is READY. On a grid twice as fine, none is removed.
-- **Should a sample be ready if its waist falls between points, and so isn't built?** Here it is, and the sheet gives the diameters as built. The alternatives are to refuse it, or to add points at the waist, which the grid doesn't always have.
-- **Which file format does the printer's software read?** The spec names none, so points and struts are CSV.
+None.
 
 ## Rules that must always hold
 
@@ -23,13 +19,14 @@
 
 - The pattern starts with a cell's corner at the corner of the box around the shape, and repeats in every direction. So a strut on one face of the cell also appears on the opposite face of the block.
 - A point on the boundary is inside. Trimming goes by a strut's center line, so its metal can stick out by its radius.
-- Struts are split and joined wherever they meet at a grid point, even partway along. Those that cross between grid points, or touch only because of their thickness, don't count as joined.
-- Cutting removes a strut that has fewer than two grid points inside the shape.
+- Struts are split and joined wherever they meet at a grid point, even partway along. Those that cross between grid points, or touch only because of their thickness, don't count as joined, and a cell that has them is accepted.
+- `cut` is the default trim. It removes a strut that has fewer than two grid points inside the shape.
 - A point that no strut uses is left out.
 - Separate pieces are all kept if each stands on the base.
 - A strut that lies on the base is never too flat, and nor is one at exactly the minimum angle.
 - A level strut doesn't support a point, even if the minimum angle is 0.
-- Diameters are set at points, so a waist that falls partway along a strut doesn't narrow it. The sheet gives the thinnest and thickest that are built.
+- Diameters are set at points, so a waist that falls partway along a strut doesn't narrow it. That doesn't affect whether the sample is ready. The sheet gives the thinnest and thickest that are built.
+- Points and struts are written as CSV.
 - The weight counts metal once wherever struts overlap, and leaves out what's below the base. It's good to about 0.2%, or a few percent where thousands of struts crowd together.
 - The sheet gives weight to the milligram and angles to 0.01 degrees. So a microscopic sample weighs 0.000 g, and a strut at 54.736 degrees is shown as 54.74 but is too flat for a limit of 54.74.
 - The limit on struts is for each shape, not for the family. It counts struts as they're listed, before they're split, shared or trimmed, so a sample can have more or fewer.

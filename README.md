@@ -45,6 +45,8 @@ Sizes and positions are whole grid steps, up to 1,000,000. The base is at z = 0.
 | `trim` | Optional. A strut that crosses the boundary is `cut` back to its last grid point inside (the default), or left out with `drop`. |
 | `layer_height` | Optional. How many grid steps each drawing covers. The default is the cell's height. |
 
+Struts are joined only where they meet at a grid point. A cell whose struts cross between grid points is accepted, but they aren't joined there, so some may be removed as loose. A body-centered cell with an odd side is the usual case. A finer grid can join them: for that cell, halve `grid_mm` and double every size and position.
+
 The names of shapes and thicknesses use lower-case letters, digits and hyphens.
 
 A shape may count as at most 5,000,000 struts. To count them, divide each side of the box around it by the cell's, round each up, and multiply the three by the number of struts listed in the cell. If any shape is over the limit, the command names the first, writes nothing and exits with 2.

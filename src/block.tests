@@ -21,6 +21,11 @@ test "a fragment that was removed doesn't count against a block" {
   expect block.loose_struts_removed == 2 and block.status() == "READY"
 }
 
+test "a finer grid joins struts that cross between grid points" {
+  expect Block(body_centered_cell(5), box(4, 4, 15), :cut, Slope(35)).loose_struts_removed == 11
+  expect Block(body_centered_cell(10), box(8, 8, 30), :cut, Slope(35)).loose_struts_removed == 0
+}
+
 test "an empty block isn't ready" {
   block = Block(cube_cell(4, [strut((1, 1, 1), (1, 1, 3))]), box(4, 4, 4), :cut, Slope(45))
   expect block.lattice.struts.is_empty() and block.status() == "NOT READY"
