@@ -16,6 +16,11 @@ claim never uses files except [
 
 claim before file_trees.save_tree_with(_, options, _) { not options.replace_target }
 
+// Only a design that has been accepted is built and written.
+claim before output.save_family(saved, _) {
+  any design.parse(_) returned accepted { identical(saved, accepted) }
+}
+
 // Writes a family of lattice test pieces, and says which are ready to print.
 //
 // Exits with 0 if all are ready, 1 if some aren't, 2 if the command or the design is wrong, and 3
@@ -36,11 +41,6 @@ fn read_design(file: cli.File) -> Design {
 
 // Returns whether every sample is ready.
 fn run(options: Options) -> Bool {
-  // Only a design that has been accepted is built and written.
-  claim before output.save_family(saved, _) {
-    any design.parse(_) returned accepted { identical(saved, accepted) }
-  }
-
   family = read_design(options.design)
   outcomes = output.save_family(family, options.folder.path()) catch e {
     advice = if e.code == "exists" { ". Name a new or empty folder" } else { "" }
