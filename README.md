@@ -66,7 +66,7 @@ A sample is ready if it has a strut, isn't short, none of its struts is too flat
 
 A sample that has a strut is *short* if none of its points is above the base, or if removing loose fragments lowered its highest point by the cell's height or more. Its sheet then says where the lattice stops. What's lost to trimming, such as the tip of a cone, doesn't count, and nor does lost width. So a ready sample needn't fill its shape: check the sheet's size as built.
 
-A million struts take about 5 seconds and 400 MB, and both grow in proportion. Cutting is slower on a very fine grid: a 250 mm cone of 10 mm cells takes about 14 seconds on a grid of 0.001 mm.
+A million struts take about 5 seconds and 400 MB, and both grow in proportion. The limit counts struts before they're split where they meet, so a body-centered box at the limit has 10 million, and takes about half a minute and 2.6 GB. Cutting is slower on a very fine grid: a 250 mm cone of 10 mm cells takes about 14 seconds on a grid of 0.001 mm.
 
 ## What's proved, and what's only tested
 
