@@ -13,7 +13,9 @@ None.
 5. Every strut that's too flat to print is on the sample's sheet, and that sample isn't marked ready.
 6. A run never leaves me half a family, or new files mixed with old ones, and never deletes a file of mine.
 7. A short sample is never marked ready, and its sheet says why.
-8. A design over the limit on struts is refused before anything is built or written.
+8. A design over the limit on struts is refused before anything is built or written. So is one with a sample that doesn't fit its plate.
+9. With a plate, every ready sample, and no other, is on exactly one plate, as closed solids for all of its struts and points.
+10. All metal is within the plate's size, and no two samples are closer than the gap.
 
 ## Other rules
 
@@ -30,6 +32,11 @@ None.
 - The weight counts metal once wherever struts overlap, and leaves out what's below the base. It's good to about 0.2%, or a few percent where thousands of struts crowd together.
 - The sheet gives weight to the milligram and angles to 0.01 degrees. So a microscopic sample weighs 0.000 g, and a strut at 54.736 degrees is shown as 54.74 but is too flat for a limit of 54.74.
 - The limit on struts is for each shape, not for the family. It counts struts as they're listed, before they're split, shared or trimmed, so a sample can have more or fewer.
+- A shape over the limit is reported first, then a sample that doesn't fit the plate, and then a mistake in the cell's points or struts.
+- `Placed on` is the last row of a sheet's table, and a sample that isn't placed has no such row. The headings of sheets and drawings don't give the position.
+- Rods are turned about their own axes by differing angles, so that a slicer doesn't mistake two that meet for one broken solid.
+- A corner of a rod or ball that's within a quarter of a micrometer of z = 0 may be moved onto it.
+- A map has its origin at the bottom left, like the drawings. A footprint that's too small for its name shows a number, which the map's key explains.
 - The same design always gives the same files.
 - The output folder's parent has to exist, and the folder can't be given as `.` or be a link.
 - A run that's killed leaves a folder named .partial-tree-of-FOLDER beside the output, which the next run into FOLDER removes.
