@@ -2,6 +2,7 @@
 import json { Json }
 import ./cell { Cell }
 import ./grid { Length, Point, Strut }
+import ./plate { Gap, Plate, Side }
 import ./shape { Cuboid, Shape }
 import ./support { Degrees }
 import ./thickness { Millimeters, Profile }
@@ -9,6 +10,9 @@ import ./tiling { Trim }
 
 // The most struts that a shape may count as. It stops a mistyped size from using up the memory.
 const max_struts = 5_000_000
+
+// A strut takes far more room as a solid than as a row of a table.
+const max_struts_on_plate = 500_000
 
 pub data Design {
   grid_mm: GridStep,
@@ -19,6 +23,7 @@ pub data Design {
   shapes: Map<Text, Shape>,
   profiles: Map<Text, Profile>,
   layer_height: Length,
+  plate: Plate?,
 }
 
 pub type GridStep = Millimeters where 0.001 <= it <= 1000
@@ -37,7 +42,10 @@ data DesignFile is Json {
   shapes: Map<Text, Shape>,
   thickness_mm: Map<Text, Profile>,
   layer_height: Length?,
+  plate: PlateFile?,
 }
+
+data PlateFile { size_mm: (Side, Side, Side), gap_mm: Gap }
 
 data CellFile {
   size: (Length, Length, Length),
@@ -52,12 +60,18 @@ pub fn parse(source: [u8]) -> Design {
 
 fn from_file(file: DesignFile) -> Design {
   // Over the limit, there's no design to build, and not even its cell is built.
-  claim if succeeds { is_within_limit(result.shapes, file.cell) }
-  claim before Cell.new(_, _) { is_within_limit(file.shapes, file.cell) }
+  claim if succeeds {
+    is_within_limit(result.shapes, file.cell, result.plate is not none)
+  }
+
+  claim before Cell.new(_, _) {
+    is_within_limit(file.shapes, file.cell, file.plate is not none)
+  }
 
   check_names("shapes", file.shapes.keys())
   check_names("thickness_mm", file.thickness_mm.keys())
-  check_sizes(file.shapes, file.cell)
+  plate = file.plate.map(given => parse_plate(given))
+  check_sizes(file.shapes, file.cell, has_plate: plate is not none)
   Design {
     grid_mm: file.grid_mm,
     material: file.material,
@@ -67,16 +81,23 @@ fn from_file(file: DesignFile) -> Design {
     shapes: file.shapes,
     profiles: file.thickness_mm,
     layer_height: file.layer_height else file.cell.size.2,
+    plate,
   }
 }
 
-fn check_sizes(shapes: Map<Text, Shape>, cell: CellFile) {
-  claim succeeds == is_within_limit(shapes, cell)
+fn parse_plate(file: PlateFile) -> Plate {
+  (width, depth, height) = file.size_mm
+  Plate { width, depth, height, gap: file.gap_mm }
+}
 
+fn check_sizes(shapes: Map<Text, Shape>, cell: CellFile, has_plate: Bool) {
+  claim succeeds == is_within_limit(shapes, cell, has_plate)
+
+  allowed = if has_plate { max_struts_on_plate } else { max_struts }
   for name, shape in shapes {
     count = strut_count(shape, cell)
-    if count > max_struts {
-      (struts, limit) = (count.text().with_commas(), max_struts.with_commas())
+    if count > allowed {
+      (struts, limit) = (count.text().with_commas(), allowed.with_commas())
       fail invalid(
         "shapes.{name}",
         "is too large: it counts as {struts} struts, and the limit is {limit}",
@@ -85,8 +106,10 @@ fn check_sizes(shapes: Map<Text, Shape>, cell: CellFile) {
   }
 }
 
-spec fn is_within_limit(shapes: Map<Text, Shape>, cell: CellFile) -> Bool {
-  every _, shape in shapes { strut_count(shape, cell) <= 5_000_000 }
+spec fn is_within_limit(shapes: Map<Text, Shape>, cell: CellFile, has_plate: Bool) -> Bool {
+  every _, shape in shapes {
+    strut_count(shape, cell) <= if has_plate { 500_000 } else { 5_000_000 }
+  }
 }
 
 // The struts that are listed in the cell, for each cell in the box around the shape. There can be

@@ -1,5 +1,5 @@
 import ./helpers {
-  body_centered_json, box, box_json, hut_design, one_strut_json, steel_design, strut,
+  body_centered_json, box, box_json, hut_design, on_plate, one_strut_json, steel_design, strut,
 }
 
 fn verdict(source: Str) -> Text {
@@ -61,8 +61,8 @@ test "what's missing, misspelled or repeated is named" {
   expect complaint(`"right": [`, `"left": [`) == `"cell.points.*, line 7": appears twice`
 }
 
-fn too_large(name: Str, count: Str) -> Text {
-  "\"shapes.{name}\": is too large: it counts as {count} struts, and the limit is 5,000,000"
+fn too_large(name: Str, count: Str, limit: Str = "5,000,000") -> Text {
+  "\"shapes.{name}\": is too large: it counts as {count} struts, and the limit is {limit}"
 }
 
 test "the first shape that's too large is named" {
@@ -142,4 +142,37 @@ test "a design of any size is refused exactly when a shape is over the limit" (
 
   source = steel_design(posts_json(cell, listed), shapes)
   expect verdict(source) == (refusals.first() else "accepted")
+}
+
+test "a plate is read, if there is one" {
+  expect parse(hut_design).plate is none
+  expect parse(on_plate(hut_design, "1000, 50.125, 40", gap: "0")).plate
+    == Plate { width: 1000, depth: 50.125, height: 40, gap: 0 }
+}
+
+test "a mistake in the plate is named" {
+  expect verdict(on_plate(hut_design, "60, 50, 40", gap: each("-1", "1000.001")))
+    == `"plate.gap_mm": must be 0 to 1000`
+  expect verdict(on_plate(hut_design, each("60, 0.999, 40", "60, 1000.001, 40"), gap: "5"))
+    == `"plate.size_mm[1]": must be 1 to 1000`
+  expect verdict(on_plate(hut_design, "60, 50, 40", gap: "0.0001"))
+    == `"plate.gap_mm": must have at most 3 digits after the point`
+}
+
+test "a plate needs three sides and a gap" {
+  source = on_plate(hut_design, "60, 50, 40", gap: "5")
+  expect verdict(source.replace(`, "gap_mm": 5`, "")) == `"plate.gap_mm": is needed`
+  expect verdict(source.replace(`"size_mm": [60, 50, 40], `, "")) == `"plate.size_mm": is needed`
+  expect verdict(source.replace("50, 40", each("50", "50, 40, 30"))).starts_with(`"plate.size_mm`)
+}
+
+test "with a plate, exactly 500,000 struts are allowed" {
+  tower = steel_design(posts_json((2, 2, 2), listed: 100), [box_json("tower", 20, 20, 100)])
+  expect verdict(on_plate(tower, "200, 200, 200", gap: "2")) == "accepted"
+
+  // 3 x 166,667 is 500,001.
+  over = steel_design(posts_json((1, 1, 1), listed: 3), [box_json("over", 1, 1, 166_667)])
+  expect verdict(over) == "accepted"
+  expect verdict(on_plate(over, "200, 200, 200", gap: "2"))
+    == too_large("over", "500,001", limit: "500,000")
 }

@@ -59,6 +59,12 @@ pub fn steel_design(cell: Str, shapes: [Text], trim: Str = "cut") -> Text {
     """
 }
 
+// Adds a plate to a design. `size` is its three sides, with commas between them.
+pub fn on_plate(source: Str, size: Str, gap: Str) -> Text {
+  plate = "\"plate\": \{\"size_mm\": [{size}], \"gap_mm\": {gap}}"
+  source.replace(`"grid_mm"`, "{plate}, \"grid_mm\"")
+}
+
 pub fn box_json(name: Str, width: Int, depth: Int, height: Int) -> Text {
   "\"{name}\": \{\"type\": \"box\", \"width\": {width}, \"depth\": {depth}, \"height\": {height}}"
 }
