@@ -2,10 +2,10 @@
 import json { Json }
 import ./cell { Cell }
 import ./grid { Length, Point, Strut }
-import ./plate { Gap, Plate, Side }
+import ./plate { Envelope, Gap, Plate, Side }
 import ./shape { Cuboid, Shape }
 import ./support { Degrees }
-import ./thickness { Millimeters, Profile }
+import ./thickness { Millimeters, Profile, describe_sides }
 import ./tiling { Trim }
 
 // The most struts that a shape may count as. It stops a mistyped size from using up the memory.
@@ -72,6 +72,7 @@ fn from_file(file: DesignFile) -> Design {
   check_names("thickness_mm", file.thickness_mm.keys())
   plate = file.plate.map(given => parse_plate(given))
   check_sizes(file.shapes, file.cell, has_plate: plate is not none)
+  if plate is some(given) { check_fit(file, given) }
   Design {
     grid_mm: file.grid_mm,
     material: file.material,
@@ -119,6 +120,21 @@ fn strut_count(shape: Shape, cell: CellFile) -> i128 {
   (width, depth, height) = cell.size
   i128(cell.struts.size) * bounds.width.ceil_div(width) * bounds.depth.ceil_div(depth)
     * bounds.height.ceil_div(height)
+}
+
+fn check_fit(file: DesignFile, plate: Plate) {
+  for shape_name, shape in file.shapes {
+    for profile_name, profile in file.thickness_mm {
+      envelope = Envelope(shape, profile, file.grid_mm)
+      if not plate.can_hold(envelope) {
+        needed = describe_sides([envelope.width, envelope.depth, envelope.height])
+        fail invalid(
+          "plate.size_mm",
+          "is too small for {shape_name}_{profile_name}, which needs {needed} with its margin",
+        )
+      }
+    }
+  }
 }
 
 fn invalid(place: Str, problem: Str) -> Invalid {

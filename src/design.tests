@@ -176,3 +176,25 @@ test "with a plate, exactly 500,000 struts are allowed" {
   expect verdict(on_plate(over, "200, 200, 200", gap: "2"))
     == too_large("over", "500,001", limit: "500,000")
 }
+
+test "a sample may fit its plate exactly, but can't be any wider, deeper or taller" {
+  expect verdict(on_plate(hut_design, "2.8, 1.3, 2.4", gap: "1000")) == "accepted"
+
+  // The last of these would do if the sample could be turned.
+  size = each("2.799, 1.3, 2.4", "2.8, 1.299, 2.4", "2.8, 1.3, 2.399", "1.3, 2.8, 2.4")
+  expect verdict(on_plate(hut_design, size, gap: "0"))
+    == `"plate.size_mm": is too small for hut_taper, which needs 2.8 x 1.3 x 2.4 mm with its margin`
+}
+
+test "the largest sample that can be described is refused, and doesn't overflow" {
+  side = 1_000_000
+  vast = steel_design(body_centered_json(side), [box_json("vast", side, side, side)])
+    .replace(`"grid_mm": 1`, `"grid_mm": 1000`)
+  expect verdict(on_plate(vast, "1000, 1000, 1000", gap: "0")).contains("needs 1000000001 x ")
+}
+
+test "too many struts are reported before an earlier sample that doesn't fit" {
+  shapes = [box_json("wide", 400, 2, 2), box_json("slab", 100, 100, 102)]
+  expect verdict(on_plate(steel_design(body_centered_json(2), shapes), "100, 100, 100", gap: "2"))
+    == too_large("slab", "510,000", limit: "500,000")
+}

@@ -69,6 +69,10 @@ pub fn box_json(name: Str, width: Int, depth: Int, height: Int) -> Text {
   "\"{name}\": \{\"type\": \"box\", \"width\": {width}, \"depth\": {depth}, \"height\": {height}}"
 }
 
+pub fn cylinder_json(name: Str, diameter: Int, height: Int) -> Text {
+  "\"{name}\": \{\"type\": \"cylinder\", \"diameter\": {diameter}, \"height\": {height}}"
+}
+
 // A cubic cell with one strut, which runs from its corner to `end`.
 pub fn one_strut_json(side: Int, end: (Int, Int, Int)) -> Text {
   """

@@ -2,7 +2,9 @@
 import server/scenarios {
   CommandResult, check_all_or_nothing, check_concurrent, read_file, run_command, write_file,
 }
-import ./helpers { body_centered_json, box_json, hut_design, one_strut_json, steel_design }
+import ./helpers {
+  body_centered_json, box_json, cylinder_json, hut_design, on_plate, one_strut_json, steel_design,
+}
 import ./model { Expected, Family }
 
 fn with_tool(scene: fn()) {
@@ -230,6 +232,30 @@ test "one shape that's too large stops the whole family" with scenarios {
     }
 
     expect read_file("out/cube_t/points.csv") is none
+  })
+}
+
+fn cube_and_puck(trim: Str) -> Text {
+  shapes = [box_json("cube", 24, 24, 24), cylinder_json("puck", 40, 32)]
+  steel_design(body_centered_json(8), shapes, trim)
+    .replace(`"grid_mm": 1`, `"grid_mm": 0.5`)
+    .replace(`"t": [0.5]`, `"even": [0.8], "barrel": [0.6, 1.2, 0.6]`)
+}
+
+test "the first sample that doesn't fit stops the family, even if it isn't ready" with scenarios {
+  (height, complaint) = each(
+    ("17.199", "puck_barrel, which needs 22.4 x 22.4 x 17.2 mm"),
+    ("16", "puck_even, which needs 21.6 x 21.6 x 16.8 mm"),
+  )
+  with_tool(() => {
+    expect run_design(on_plate(cube_and_puck("cut"), "60, 50, {height}", gap: "5"))
+      == CommandResult {
+        exit_code: 2,
+        stderr: "lattice: design.json: \"plate.size_mm\": "
+          + "is too small for {complaint} with its margin\n",
+      }
+
+    expect read_file("out/cube_even/points.csv") is none
   })
 }
 

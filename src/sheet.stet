@@ -2,7 +2,7 @@
 import unicode
 import ./block { Block }
 import ./sample { Sample }
-import ./thickness { Millimeters }
+import ./thickness { describe_sides, short }
 import ./weight { Estimate }
 
 // Points and struts have the numbers that they have in the CSV files.
@@ -98,10 +98,8 @@ fn describe_shape(sample: Sample) -> Text {
 }
 
 fn describe_size(sample: Sample, lengths: [Int]) -> Text {
-  lengths.map(steps => short(sample.millimeters(steps))).join(" x ") + " mm"
+  describe_sides(lengths.map(steps => sample.millimeters(steps)))
 }
-
-fn short(length: Millimeters) -> Text { length.text().without_trailing_zeros() }
 
 fn midair_points(block: Block) -> Text {
   midair = Set.of(block.faults.midair_points)
