@@ -47,7 +47,7 @@ fn run(options: Options) -> Bool {
     fail Failure.write_failed("can't write {options.folder.text()}: {e}{advice}")
   }
 
-  for outcome in outcomes { Console.print("{outcome.name}: {outcome.status}") }
+  for outcome in outcomes { Console.print(outcome.status_line()) }
   outcomes.all(outcome => outcome.is_ready)
 }
 
@@ -61,7 +61,7 @@ fn main() -> u8 {
 
   // It never exits with 0 after writing a sample that isn't ready.
   claim if result == 0 {
-    every output.add_sample(_, sample) returned _ { sample.block.is_ready() }
+    every output.add_sample(_, sample, _) returned _ { sample.block.is_ready() }
   }
 
   options = cli.read<Options>("lattice") catch e { return cli.report(e) }

@@ -259,6 +259,100 @@ test "the first sample that doesn't fit stops the family, even if it isn't ready
   })
 }
 
+test "samples are placed in rows, and only their sheets change" with scenarios {
+  with_tool(() => {
+    expect run_design(on_plate(cube_and_puck("drop"), "60, 50, 40", gap: "5")) == CommandResult {
+      stdout: """
+        cube_even: READY on plate 1 at (0, 0) mm
+        cube_barrel: READY on plate 1 at (18.6, 0) mm
+        puck_even: READY on plate 1 at (38, 0) mm
+        puck_barrel: READY on plate 1 at (0, 26.6) mm
+
+        """,
+    }
+
+    write_file("plain.json", cube_and_puck("drop"))
+    expect run_command("plain.json plain").exit_code == 0
+    expect written("out/cube_barrel/sheet.txt") == written("plain/cube_barrel/sheet.txt")
+      .replace(" g\n", " g\nPlaced on             plate 1 at (18.6, 0) mm\n")
+    for name in ["points.csv", "struts.csv", "layer-1.svg"] {
+      expect written("out/cube_barrel/{name}") == written("plain/cube_barrel/{name}")
+    }
+  })
+}
+
+test "a sample that isn't ready takes no room on a plate" with scenarios {
+  shapes = [
+    cylinder_json("puck", 40, 32),
+    box_json("cube", 24, 24, 24),
+    box_json("odd", 30, 30, 30),
+    box_json("bar", 8, 16, 24),
+  ]
+  source = steel_design(body_centered_json(8), shapes)
+    .replace(`"grid_mm": 1`, `"grid_mm": 0.5`)
+    .replace(`"t": [0.5]`, `"even": [0.8]`)
+  with_tool(() => {
+    expect run_design(on_plate(source, "60, 50, 40", gap: "5")) == CommandResult {
+      exit_code: 1,
+      stdout: """
+        puck_even: NOT READY
+        cube_even: READY on plate 1 at (0, 0) mm
+        odd_even: NOT READY
+        bar_even: READY on plate 1 at (18.6, 0) mm
+
+        """,
+    }
+
+    expect not written("out/odd_even/sheet.txt").contains("Placed on")
+  })
+}
+
+// In floating point, 1.1 + 0.1 + 1.1 is more than 2.3.
+test "samples can fill a plate exactly" with scenarios {
+  shapes = ["a", "b", "c", "d", "e"].map(name => box_json(name, 9, 9, 10))
+  source = steel_design(one_strut_json(1, (0, 0, 1)), shapes)
+    .replace(`"grid_mm": 1`, `"grid_mm": 0.1`)
+    .replace("[0.5]", "[0.1]")
+  with_tool(() => {
+    expect run_design(on_plate(source, "2.3, 2.3, 1.1", gap: "0.1")) == CommandResult {
+      stdout: """
+        a_t: READY on plate 1 at (0, 0) mm
+        b_t: READY on plate 1 at (1.2, 0) mm
+        c_t: READY on plate 1 at (0, 1.2) mm
+        d_t: READY on plate 1 at (1.2, 1.2) mm
+        e_t: READY on plate 2 at (0, 0) mm
+
+        """,
+    }
+  })
+}
+
+test "a sample too deep for its row starts a new plate, and none goes back" with scenarios {
+  funnel: Text = `"funnel": {"type": "cone", "bottom_diameter": 4, "top_diameter": 8, "height": 4}`
+  shapes = [
+    box_json("deep", 4, 10, 4),
+    box_json("flat", 10, 2, 4),
+    box_json("next", 6, 4, 4),
+    box_json("long", 2, 9, 4),
+    funnel,
+    box_json("tiny", 2, 2, 4),
+  ]
+  source = steel_design(one_strut_json(2, (0, 0, 2)), shapes)
+  with_tool(() => {
+    expect run_design(on_plate(source, "20, 20, 10", gap: "0")) == CommandResult {
+      stdout: """
+        deep_t: READY on plate 1 at (0, 0) mm
+        flat_t: READY on plate 1 at (5, 0) mm
+        next_t: READY on plate 1 at (0, 11) mm
+        long_t: READY on plate 2 at (0, 0) mm
+        funnel_t: READY on plate 2 at (3, 0) mm
+        tiny_t: READY on plate 2 at (12, 0) mm
+
+        """,
+    }
+  })
+}
+
 test "a folder that's in use is left alone" with scenarios {
   with_tool(() => {
     write_file("out/results.txt", "crushed at 4 kN")

@@ -4,20 +4,27 @@ import system
 import ./design { Design }
 import ./drawing
 import ./layers
+import ./layout { Layout, Placement }
+import ./plate { Envelope }
 import ./sample { Sample, for_each_sample }
 import ./sheet
 import ./tables
 import ./weight
 
-pub data Outcome { name: Text, status: Text, is_ready: Bool }
+pub data Outcome { name: Text, status: Text, is_ready: Bool, placement: Placement? }
+
+pub fn Outcome.status_line(self) -> Text {
+  placement = @placement else return "{@name}: {@status}"
+  "{@name}: {@status} on {placement.describe()}"
+}
 
 // The folder appears whole or not at all. It has to be new or empty.
 pub fn save_family(design: Design, folder: Path) -> List<Outcome> {
-  claim before add_sample(_, sample) { sample.belongs_to(design) }
+  claim before add_sample(_, sample, _) { sample.belongs_to(design) }
 
   // Each sample that's written is reported.
   claim if succeeds {
-    every add_sample(_, sample) returned outcome {
+    every add_sample(_, sample, _) returned outcome {
       result.has(outcome) and outcome.is_ready == sample.block.is_ready()
     }
   }
@@ -30,14 +37,25 @@ pub fn save_family(design: Design, folder: Path) -> List<Outcome> {
   }
 
   var outcomes = List<Outcome>()
+  var layout = design.plate.map(plate => Layout(plate))
   file_trees.save_tree_with(folder, options, tree => {
-    for_each_sample(design, sample => outcomes.push(add_sample(edit tree, sample)))
+    for_each_sample(design, sample => {
+      placement = place_if_ready(edit layout, sample)
+      outcomes.push(add_sample(edit tree, sample, placement))
+    })
   })
 
   outcomes
 }
 
-fn add_sample(edit tree: TreeWriter, sample: Sample) -> Outcome {
+// There's no layout if the design has no plate.
+fn place_if_ready(edit layout: Layout?, sample: Sample) -> Placement? {
+  if not sample.block.is_ready() { return none }
+  edit plates = layout else return none
+  plates.place(sample.name, Envelope(sample.block.shape, sample.profile, sample.design.grid_mm))
+}
+
+fn add_sample(edit tree: TreeWriter, sample: Sample, placement: Placement?) -> Outcome {
   claim if succeeds {
     result.name == sample.name
       and result.status == sample.block.status()
@@ -48,9 +66,14 @@ fn add_sample(edit tree: TreeWriter, sample: Sample) -> Outcome {
   tree.add_folder(sample.name)
   add_file(edit tree, "{sample.name}/points.csv", tables.points_csv(sample))
   add_file(edit tree, "{sample.name}/struts.csv", tables.struts_csv(sample))
-  add_file(edit tree, "{sample.name}/sheet.txt", sheet.render(sample, estimate))
+  add_file(edit tree, "{sample.name}/sheet.txt", sheet.render(sample, estimate, placement))
   add_drawings(edit tree, sample)
-  Outcome { name: sample.name, status: sample.block.status(), is_ready: sample.block.is_ready() }
+  Outcome {
+    name: sample.name,
+    status: sample.block.status(),
+    is_ready: sample.block.is_ready(),
+    placement,
+  }
 }
 
 // The drawings are numbered from 1 at the bottom, with enough zeros that their names sort in order.

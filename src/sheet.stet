@@ -1,16 +1,17 @@
 // The sheet that goes with each sample, for people to read.
 import unicode
 import ./block { Block }
+import ./layout { Placement }
 import ./sample { Sample }
 import ./thickness { describe_sides, short }
 import ./weight { Estimate }
 
 // Points and struts have the numbers that they have in the CSV files.
-pub fn render(sample: Sample, estimate: Estimate) -> Text {
+pub fn render(sample: Sample, estimate: Estimate, placement: Placement? = none) -> Text {
   block = sample.block
   var sheet = "{sample.name}: {block.status()}\n"
   for reason in reasons_not_ready(sample) { sheet.add("- {reason}\n") }
-  sheet + "\n" + facts(sample, estimate) + midair_points(block) + flat_struts(block)
+  sheet + "\n" + facts(sample, estimate, placement) + midair_points(block) + flat_struts(block)
 }
 
 fn reasons_not_ready(sample: Sample) -> List<Text> {
@@ -35,7 +36,7 @@ fn reasons_not_ready(sample: Sample) -> List<Text> {
   reasons
 }
 
-fn facts(sample: Sample, estimate: Estimate) -> Text {
+fn facts(sample: Sample, estimate: Estimate, placement: Placement?) -> Text {
   design = sample.design
   cell = design.cell.size
   diameters = sample.profile.map(diameter => short(diameter))
@@ -57,7 +58,9 @@ fn facts(sample: Sample, estimate: Estimate) -> Text {
     ["Estimated weight", "{estimate.grams.to_fixed(3)} g"],
   ]
 
-  unicode.format_table(asked_for + as_built(sample) + totals, [])
+  var rows = asked_for + as_built(sample) + totals
+  if placement is some(placed) { rows.push(["Placed on", placed.describe()]) }
+  unicode.format_table(rows, [])
 }
 
 // Trimming and loose fragments can leave a sample smaller than its shape, and a diameter that was
