@@ -3,7 +3,7 @@ import math { pi, tau }
 import vectors { Vec3, vec3 }
 
 // A convex solid. Each face lists its corners counterclockwise, as seen from outside.
-pub data Solid { corners: List<Vec3<F64>>, faces: [Face] }
+pub data Solid { corners: List<Vec3<F64>>, faces: [Face], least_radius: F64 }
 pub type Face = List<Int>
 
 // A point of a lattice, where it is on the plate.
@@ -31,7 +31,11 @@ pub fn rod(start: Joint, end: Joint, turn: F64) -> Solid {
     (across * angle.cos() + other_way * angle.sin()) * octagon_reach
   })
 
-  Solid { corners: start.surround(outward) + end.surround(outward), faces: rod_faces }
+  Solid {
+    corners: start.surround(outward) + end.surround(outward),
+    faces: rod_faces,
+    least_radius: min(start.radius, end.radius),
+  }
 }
 
 // The coarse ball strays from its radius by 11.5%, and the fine one by 3.4%. An STL file can move a
@@ -114,5 +118,5 @@ fn UnitBall.subdivided(self) -> UnitBall {
 }
 
 fn UnitBall.around(self, joint: Joint) -> Solid {
-  Solid { corners: joint.surround(@corners), faces: @faces }
+  Solid { corners: joint.surround(@corners), faces: @faces, least_radius: joint.radius }
 }

@@ -1,0 +1,42 @@
+// Measures triangles as a slicer would, and shares no code with the program.
+import vectors { Vec3 }
+
+pub type Facet = [Vec3<F64>; 3]
+
+type Bits = (u64, u64, u64)
+
+fn bits(corner: Vec3<F64>) -> Bits { (corner.x.bits(), corner.y.bits(), corner.z.bits()) }
+
+fn edges(facet: Facet) -> List<(Bits, Bits)> {
+  List.filled_by(3, at => (bits(facet[at]), bits(facet[(at + 1) % 3])))
+}
+
+// Every edge is used just once in each direction.
+pub fn is_closed(facets: [Facet]) -> Bool {
+  used = Set.of(facets.flat_map(facet => edges(facet)))
+  used.size == 3 * facets.size and used.all(((from, to)) => from != to and used.has((to, from)))
+}
+
+pub fn normal(facet: Facet) -> Vec3<F64> {
+  (facet[1] - facet[0]).cross(facet[2] - facet[0]).normalize_or_zero()
+}
+
+// The facets have to make one convex solid, which then lies behind each. That's judged by the
+// steepest direction to a corner, since rounding can tilt a small facet past one that's far away.
+pub fn faces_outward(facets: [Facet]) -> Bool {
+  all_corners = corners(facets)
+  facets.all(facet => {
+    front = normal(facet)
+    slopes = all_corners.map(corner => (corner - facet[0]).normalize_or_zero().dot(front))
+    slopes.max_by(slope => slope.abs()) is some(steepest) and steepest < 0.0
+  })
+}
+
+pub fn volume(facets: [Facet]) -> F64 {
+  apex = facets[0][0]
+  facets.sum(facet => (facet[0] - apex).dot((facet[1] - apex).cross(facet[2] - apex))) / 6.0
+}
+
+pub fn corners(facets: [Facet]) -> List<Vec3<F64>> {
+  facets.flat_map(facet => [facet[0], facet[1], facet[2]])
+}
