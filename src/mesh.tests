@@ -40,3 +40,41 @@ pub fn volume(facets: [Facet]) -> F64 {
 pub fn corners(facets: [Facet]) -> List<Vec3<F64>> {
   facets.flat_map(facet => [facet[0], facet[1], facet[2]])
 }
+
+// Also checks the file's header, count and normals.
+pub fn read_stl(stl: [u8]) -> List<Facet> {
+  expect not stl.starts_with("solid")
+  expect stl.le32(80) is some(count) and stl.size == 84 + 50 * Int(count)
+  var facets = List<Facet>()
+  for record in stl[84..].chunks(50) {
+    facet = [vector_at(record, 12), vector_at(record, 24), vector_at(record, 36)]
+    expect (vector_at(record, 0) - normal(facet)).length() < 1e-6 and record.le16(48) == 0
+    facets.push(facet)
+  }
+
+  facets
+}
+
+fn vector_at(record: [u8], at: Int) -> Vec3<F64> {
+  vectors.vec3(float_at(record, at), float_at(record, at + 4), float_at(record, at + 8))
+}
+
+fn float_at(record: [u8], at: Int) -> F64 {
+  F32.from_bits(record.le32(at) else panic("a record has 50 bytes"))
+}
+
+// A solid ends as soon as each of its edges has been used in both directions.
+pub fn split_solids(facets: [Facet]) -> List<List<Facet>> {
+  var solids = List<List<Facet>>(), current = List<Facet>(), open = Set<(Bits, Bits)>()
+  for facet in facets {
+    current.push(facet)
+    for (from, to) in edges(facet) {
+      if open.has((to, from)) { open.swap_remove((to, from)) } else { open.add((from, to)) }
+    }
+
+    if open.is_empty() { solids.push(replace(edit current, [])) }
+  }
+
+  expect current.is_empty()
+  solids
+}

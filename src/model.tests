@@ -419,7 +419,7 @@ fn figure(sheet: Str, label: Str) -> F64 {
   after.words().first()?.to_float() else panic("a number follows the label")
 }
 
-fn rows(csv: Str) -> List<List<Text>> {
+pub fn rows(csv: Str) -> List<List<Text>> {
   csv.lines()[1..].map(line => line.split(',').map(cell => "{cell}"))
 }
 

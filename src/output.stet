@@ -8,6 +8,7 @@ import ./layout { Layout, Placement }
 import ./plate { Envelope }
 import ./sample { Sample, for_each_sample }
 import ./sheet
+import ./stl
 import ./tables
 import ./weight
 
@@ -68,6 +69,7 @@ fn add_sample(edit tree: TreeWriter, sample: Sample, placement: Placement?) -> O
   add_file(edit tree, "{sample.name}/struts.csv", tables.struts_csv(sample))
   add_file(edit tree, "{sample.name}/sheet.txt", sheet.render(sample, estimate, placement))
   add_drawings(edit tree, sample)
+  if placement is some(placed) { add_solids(edit tree, sample, placed) }
   Outcome {
     name: sample.name,
     status: sample.block.status(),
@@ -84,6 +86,11 @@ fn add_drawings(edit tree: TreeWriter, sample: Sample) {
     name = "{sample.name}/layer-{(index + 1).zero_pad(digits)}.svg"
     add_file(edit tree, name, drawing.render(sample, layer))
   }
+}
+
+fn add_solids(edit tree: TreeWriter, sample: Sample, placement: Placement) {
+  name = "plate-{placement.plate_number}/{sample.name}.stl"
+  tree.add_file(name, fill: add => stl.write(sample, placement, add))
 }
 
 fn add_file(edit tree: TreeWriter, name: Str, text: Str) {

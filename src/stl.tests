@@ -1,0 +1,47 @@
+import ./helpers { with_hut }
+import ./inspection { inspect }
+import ./mesh
+import ./plate { Envelope }
+import ./tables
+
+// Returns the hut's file once it has passed inspection, with its footprint at (x, y).
+fn inspected_hut(changes: [(Str, Str)], x: Millimeters, y: Millimeters) -> List<u8> {
+  with_hut(changes, sample => {
+    envelope = Envelope(sample.block.shape, sample.profile, sample.design.grid_mm)
+    placement = Placement { name: sample.name, plate_number: 1, x, y, envelope }
+    var stl = List<u8>()
+    write(sample, placement, piece => stl.extend(piece))
+    origin = vec3(to_float(x + envelope.margin), to_float(y + envelope.margin), 0.0)
+    _ = inspect(stl, tables.points_csv(sample), tables.struts_csv(sample), origin)
+    stl
+  })
+}
+
+test "a sample is a rod for each strut and a ball for each point" {
+  expect mesh.split_solids(mesh.read_stl(inspected_hut([], 18.6, 5))).size == 4 + 5
+}
+
+test "rods that are in line, or lean apart from one foot, don't share an edge" {
+  bent = each(("[2, 0, 4]", "[0, 0, 4]"), ("[2, 0, 4]", "[2, 0, 0]"))
+  expect mesh.is_closed(mesh.read_stl(inspected_hut([bent], 0, 0)))
+}
+
+test "struts far thicker than they're long are cut off, even if they don't start on the plate" {
+  _ = inspected_hut([("[0.4, 0.2]", each("[30]", "[0.001, 400]", "[400, 0.001]"))], 0, 0)
+}
+
+type Micrometers = Int where 1 <= it <= 8
+
+test "the thinnest struts survive rounding at the far corner of the largest plate" (
+  diameter: Micrometers,
+  x: u8,
+  y: u8,
+) {
+  thin = "[{Millimeters.units(diameter)}]"
+  (far_x, far_y) = (Millimeters.units(997_000 + Int(x)), Millimeters.units(997_000 + Int(y)))
+  _ = inspected_hut([("[0.4, 0.2]", thin)], far_x, far_y)
+}
+
+test "a file that's written in several pieces is whole" {
+  expect inspected_hut([(`"width": 4`, `"width": 640`)], 0, 0).size > piece_size
+}
