@@ -6,6 +6,7 @@ import ./drawing
 import ./layers
 import ./layout { Layout, Placement }
 import ./plate { Envelope }
+import ./plate_map
 import ./sample { Sample, for_each_sample }
 import ./sheet
 import ./stl
@@ -44,6 +45,8 @@ pub fn save_family(design: Design, folder: Path) -> List<Outcome> {
       placement = place_if_ready(edit layout, sample)
       outcomes.push(add_sample(edit tree, sample, placement))
     })
+
+    if layout is some(plates) { add_maps(edit tree, plates) }
   })
 
   outcomes
@@ -89,9 +92,19 @@ fn add_drawings(edit tree: TreeWriter, sample: Sample) {
 }
 
 fn add_solids(edit tree: TreeWriter, sample: Sample, placement: Placement) {
-  name = "plate-{placement.plate_number}/{sample.name}.stl"
+  name = "{plate_folder(placement.plate_number)}/{sample.name}.stl"
   tree.add_file(name, fill: add => stl.write(sample, placement, add))
 }
+
+fn add_maps(edit tree: TreeWriter, layout: Layout) {
+  for number, placements in layout.placements.group_by(placement => placement.plate_number) {
+    svg = plate_map.render(layout.plate, number, placements)
+    add_file(edit tree, "{plate_folder(number)}/map.svg", svg)
+  }
+}
+
+// This can't be a sample's folder, since it has no underscore.
+fn plate_folder(number: Int) -> Text { "plate-{number}" }
 
 fn add_file(edit tree: TreeWriter, name: Str, text: Str) {
   tree.add_file(name, fill: add => add(text))
