@@ -35,7 +35,7 @@ None.
 - A shape over the limit is reported first, then a sample that doesn't fit the plate, and then a mistake in the cell's points or struts.
 - `Placed on` is the last row of a sheet's table, and a sample that isn't placed has no such row. The headings of sheets and drawings don't give the position.
 - Rods are turned about their own axes by differing angles, so that a slicer doesn't mistake two that meet for one broken solid.
-- A corner of a rod or ball that's within a quarter of a micrometer of z = 0 may be moved onto it.
+- A corner of a rod or ball that's within 0.00012 mm of z = 0 may be moved onto it.
 - A map has its origin at the bottom left, like the drawings. A footprint that's too small for its name shows a number, which the map's key explains.
 - The same design always gives the same files.
 - The output folder's parent has to exist, and the folder can't be given as `.` or be a link.

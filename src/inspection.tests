@@ -18,7 +18,6 @@ pub fn inspect(stl: [u8], points_csv: Str, struts_csv: Str, origin: Vec3<F64>) -
   solids = mesh.split_solids(facets)
   expect solids.size == struts.size + nodes.size
   expect solids.all(solid => mesh.is_closed(solid))
-  expect solids.all(solid => mesh.faces_outward(solid))
   for index, row in struts { inspect_rod(solids[index], nodes[row[1]], nodes[row[2]]) }
   for index, node in nodes.values() { inspect_ball(solids[struts.size + index], node) }
 
@@ -38,6 +37,13 @@ fn inspect_rod(facets: [Facet], start: Node, end: Node) {
   slack = max(start.rounding(), end.rounding())
   corners = mesh.corners(facets)
 
+  // A rod that's really a disk can have a knife edge, so there a facet is judged by its normal.
+  if max(start.radius, end.radius) > 10.0 * length {
+    expect facets.all(facet => mesh.encloses(facet, facets) or points_away(facet, start, end))
+  } else {
+    expect mesh.faces_outward(facets)
+  }
+
   // An octagon's area is 2 sqrt(2) times the square of the distance to its corners.
   reach = (pi / 8.0.sqrt()).sqrt()
   for corner in corners {
@@ -47,7 +53,7 @@ fn inspect_rod(facets: [Facet], start: Node, end: Node) {
       (tip, at) = if distance < length / 2.0 { (start, 0.0) } else { (end, length) }
       expect distance.is_near(at, slack) and out.is_near(tip.radius * reach, slack)
     } else {
-      moved = slack + 0.00025  // It may have been moved onto the plate.
+      moved = slack + 0.00012  // It may have been moved onto the plate.
       expect -moved <= distance <= length + moved
       expect out <= max(start.radius, end.radius) * reach + moved
     }
@@ -64,7 +70,31 @@ fn inspect_rod(facets: [Facet], start: Node, end: Node) {
   }
 }
 
+// Whether the facet points the way that a perfect cone's surface would.
+fn points_away(facet: Facet, start: Node, end: Node) -> Bool {
+  // One that's narrower than the rounding has no direction but its neighbors', which it shares if
+  // the solid is closed.
+  [a, b, c] = facet
+  longest = max((b - a).length(), max((c - b).length(), (a - c).length()))
+  if (b - a).cross(c - a).length() / longest < max(start.rounding(), end.rounding()) { return true }
+
+  axis = end.center - start.center
+  along = axis / axis.length()
+  normal = mesh.normal(facet)
+  if facet.all(corner => corner.z == 0.0) { return normal.z < 0.0 }
+  for (tip, outward) in [(start, along * -1.0), (end, along)] {
+    if facet.all(corner => (corner - tip.center).dot(along).abs() <= tip.rounding()) {
+      return normal.dot(outward) > 0.0
+    }
+  }
+
+  middle = (a + b + c) / 3.0 - start.center
+  sideways = (middle - along * middle.dot(along)).normalize_or_zero()
+  normal.dot(sideways * axis.length() + along * (start.radius - end.radius)) > 0.0
+}
+
 fn inspect_ball(facets: [Facet], node: Node) {
+  expect mesh.faces_outward(facets)
   for [a, b, c] in facets {
     is_cut_face = a.z == 0.0 and b.z == 0.0 and c.z == 0.0
     for spot in [a, b, c, (a + b + c) / 3.0] {

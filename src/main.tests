@@ -1,11 +1,14 @@
 // These tests run the real main on a simulated machine.
 import server/scenarios {
-  CommandResult, check_all_or_nothing, check_concurrent, read_file, run_command, write_file,
+  CommandResult, check_all_or_nothing, check_concurrent, main_host, read_file, read_file_bytes,
+  run_command, write_file,
 }
+import vectors { vec3 }
 import ./helpers {
   body_centered_json, box_json, cylinder_json, hut_design, on_plate, one_strut_json, steel_design,
 }
-import ./model { Expected, Family }
+import ./inspection { inspect }
+import ./model { Case, Expected, Family, printable, thousandths }
 
 fn with_tool(scene: fn()) {
   steep = hut_design.replace("45", "50")
@@ -350,6 +353,101 @@ test "a sample too deep for its row starts a new plate, and none goes back" with
 
         """,
     }
+
+    expect plate_files().join(" ")
+      == "plate-1/deep_t.stl plate-1/flat_t.stl plate-1/map.svg plate-1/next_t.stl "
+        + "plate-2/funnel_t.stl plate-2/long_t.stl plate-2/map.svg plate-2/tiny_t.stl"
+  })
+}
+
+// The files that aren't in a sample's folder, sorted.
+fn plate_files() -> List<Text> {
+  paths = main_host().edit_disk(disk => disk.files.keys())
+  inside = paths.filter(path => path.starts_with("out/")).map(path => "{path.trim_prefix("out/")}")
+  inside.filter(path => not path.cut('/').0.contains("_")).sorted()
+}
+
+test "there are no plate files without a plate, or if nothing is ready" with scenarios {
+  source = each("{hut_design}", on_plate(hut_design.replace("45", "50"), "9, 9, 9", gap: "1"))
+  with_tool(() => {
+    _ = run_design(source)
+    expect read_file("out/hut_taper/sheet.txt") is not none and plate_files().is_empty()
+  })
+}
+
+// Where a status line says that a sample is. Its footprint's edges are in micrometers.
+data Reported { plate: Text, left: Int, front: Int, right: Int, back: Int }
+
+fn Reported.new(case: Case, position: Str) -> Reported {
+  ["plate", plate, "at", x, y, "mm"] = position.words().list() else panic("it's a position")
+  (left, front) = (micrometers(x[1..x.size - 1]), micrometers(y[..y.size - 1]))
+  Reported { plate, left, front, right: left + case.room().0, back: front + case.room().1 }
+}
+
+fn micrometers(millimeters: Str) -> Int {
+  (whole, fraction) = millimeters.cut('.')
+  "{whole}{(fraction else "").pad_end(3, '0')}".to_int() else panic("it's a length")
+}
+
+// The STL file has all of the sample's solids, and they stay above its footprint.
+fn check_metal(case: Case, at: Reported) {
+  corners = inspect(
+    read_file_bytes("out/plate-{at.plate}/{case.name}.stl") else panic("the file was written"),
+    written("out/{case.name}/points.csv"),
+    written("out/{case.name}/struts.csv"),
+    origin: vec3(F64(at.left + case.margin()), F64(at.front + case.margin()), 0.0) / 1000.0,
+  )
+  for corner in corners {
+    expect F64(at.left) <= corner.x * 1000.0 <= F64(at.right)
+    expect F64(at.front) <= corner.y * 1000.0 <= F64(at.back)
+    expect corner.z * 1000.0 <= F64(case.room().2)
+  }
+}
+
+type Multiple = Int where 1 <= it <= 3
+
+test "just the ready samples are on plates, whole, inside and a gap apart" (
+  generated: Family,
+  multiples: (Multiple, Multiple),
+  gap: u16,
+) with scenarios {
+  family = printable(generated)
+  var width = 1000, depth = 1000, height = 1000
+  for case in family.cases() {
+    width = min(max(width, case.room().0 * multiples.0), 1_000_000)
+    depth = min(max(depth, case.room().1 * multiples.1), 1_000_000)
+    height = max(height, case.room().2)
+  }
+
+  size = [width, depth, height].map(side => thousandths(side)).join(", ")
+  with_tool(() => {
+    lines = run_design(on_plate(family.source(), size, thousandths(gap))).stdout
+    var placed = List<Reported>(), files = Set<Text>()
+    for index, case in family.cases() {
+      (verdict, position) = lines.lines()[index].cut_text(" on ")
+      expected = Expected(case)
+      expect verdict == expected.verdict() and (position is not none) == expected.is_ready()
+      sheet = written("out/{case.name}/sheet.txt")
+      expect sheet.cut_text("Placed on").1.map(rest => rest.cut('\n').0.trim()) == position
+      given = position else continue
+
+      at = Reported(case, given)
+      check_metal(case, at)
+      expect at.left >= 0 and at.front >= 0 and at.right <= width and at.back <= depth
+      for other in placed.filter(other => other.plate == at.plate) {
+        expect other.right + gap <= at.left or other.back + gap <= at.front
+      }
+
+      expect written("out/plate-{at.plate}/map.svg").contains(" {case.name}: {given}<")
+      files.extend(["plate-{at.plate}/map.svg", "plate-{at.plate}/{case.name}.stl"])
+      placed.push(at)
+    }
+
+    expect plate_files() == files.keys().sorted()
+    for at in placed {
+      expect written("out/plate-{at.plate}/map.svg").count(") mm<")
+        == placed.count(other => other.plate == at.plate)
+    }
   })
 }
 
@@ -367,6 +465,14 @@ test "a folder that's in use is left alone" with scenarios {
 
 test "whatever fails, the family is written whole or not at all" with scenarios {
   with_tool(() => check_all_or_nothing("hut.json out"))
+}
+
+test "whatever fails, the plates are written along with the family or not at all" with scenarios {
+  set_time_limit(120s)
+  with_tool(() => {
+    write_file("plate.json", on_plate(hut_design, "9, 9, 9", gap: "1"))
+    check_all_or_nothing("plate.json out")
+  })
 }
 
 test "two runs into one folder never mix their files" with scenarios {

@@ -1,4 +1,6 @@
 // Measures triangles as a slicer would, and shares no code with the program.
+import arrays
+import math { tau }
 import vectors { Vec3 }
 
 pub type Facet = [Vec3<F64>; 3]
@@ -21,15 +23,29 @@ pub fn normal(facet: Facet) -> Vec3<F64> {
   (facet[1] - facet[0]).cross(facet[2] - facet[0]).normalize_or_zero()
 }
 
-// The facets have to make one convex solid, which then lies behind each. That's judged by the
-// steepest direction to a corner, since rounding can tilt a small facet past one that's far away.
-pub fn faces_outward(facets: [Facet]) -> Bool {
-  all_corners = corners(facets)
-  facets.all(facet => {
-    front = normal(facet)
-    slopes = all_corners.map(corner => (corner - facet[0]).normalize_or_zero().dot(front))
-    slopes.max_by(slope => slope.abs()) is some(steepest) and steepest < 0.0
-  })
+pub fn faces_outward(facets: [Facet]) -> Bool { facets.all(facet => encloses(facet, facets)) }
+
+// Seen from the middle of a facet that faces outward, the backs of the others fill half of the sky.
+// That fails at a knife edge that's thinner than the rounding, where its two faces can cross.
+pub fn encloses(facet: Facet, facets: [Facet]) -> Bool {
+  eye = (facet[0] + facet[1] + facet[2]) / 3.0
+  facets.sum(other => if other == facet { 0.0 } else { solid_angle(other, eye) }).is_near(tau, 0.01)
+}
+
+// This is Van Oosterom and Strackee's formula.
+fn solid_angle(facet: Facet, eye: Vec3<F64>) -> F64 {
+  [a, b, c] = arrays.map(facet, corner => (corner - eye).normalize_or_zero())
+  2.0 * a.dot(b.cross(c)).atan2(1.0 + a.dot(b) + b.dot(c) + c.dot(a))
+}
+
+pub fn has_no_fold(facets: [Facet]) -> Bool { facets.all(facet => has_behind(facet, facets)) }
+
+// A convex solid lies behind a facet that faces outward. That's judged by the steepest direction to
+// a corner, which fails if the facet's rounding tilts it by more than a very flat solid slopes.
+fn has_behind(facet: Facet, facets: [Facet]) -> Bool {
+  front = normal(facet)
+  slopes = corners(facets).map(corner => (corner - facet[0]).normalize_or_zero().dot(front))
+  slopes.max_by(slope => slope.abs()) is some(steepest) and steepest < 0.0
 }
 
 pub fn volume(facets: [Facet]) -> F64 {

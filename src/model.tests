@@ -55,6 +55,18 @@ pub fn Family.cases(self) -> List<Case> {
   cases
 }
 
+// Few generated samples are ready, or would fit any plate. This shrinks them, and gives them posts.
+pub fn printable(take family: Family) -> Family {
+  family.settings.ends[0] = ((0, 0, 0), (0, 0, family.settings.cell.2))
+  family.settings.limit = :level
+  family.settings.grid = family.settings.grid.ceil_div(10)
+  for edit diameters in family.profiles {
+    for edit diameter in diameters { diameter = diameter.ceil_div(10) }
+  }
+
+  family
+}
+
 pub fn Family.source(self) -> Text {
   var points = List<Text>(), struts = List<Text>()
   for i, (a, b) in @settings.bars() {
@@ -90,11 +102,26 @@ fn Solid.source(self) -> Text {
   "\{\"type\": \"{@form.name}\", {across}, \"height\": {height}}"
 }
 
-fn thousandths(count: Int) -> Text { "{count / 1000}.{(count % 1000).zero_pad(3)}" }
+pub fn thousandths(count: Int) -> Text { "{count / 1000}.{(count % 1000).zero_pad(3)}" }
 
 fn Case.millimeters(self, steps: Int) -> Text { thousandths(steps * @settings.grid) }
 
 fn Case.length(self, steps: Int) -> Text { @millimeters(steps).without_trailing_zeros() }
+
+pub fn Case.margin(self) -> Int { @diameters.sorted()[@diameters.size - 1] }
+
+// The footprint's width and depth, and the height that the plate needs, in micrometers.
+pub fn Case.room(self) -> Spot {
+  (a, b, height) = @solid.sides
+  (width, depth) = match @solid.form {
+    :box => (a, b)
+    :cylinder => (a, a)
+    :cone => (max(a, b - 1), max(a, b - 1))
+  }
+
+  (step, margin) = (@settings.grid, @margin())
+  (margin + width * step + margin, margin + depth * step + margin, height * step + margin)
+}
 
 // In millimeters, before rounding. Each given diameter counts for less the further away it is.
 fn Case.diameter(self, spot: Spot) -> F64 {

@@ -3,7 +3,7 @@ import math { pi, tau }
 import vectors { Vec3, vec3 }
 
 // A convex solid. Each face lists its corners counterclockwise, as seen from outside.
-pub data Solid { corners: List<Vec3<F64>>, faces: [Face], least_radius: F64 }
+pub data Solid { corners: List<Vec3<F64>>, faces: [Face] }
 pub type Face = List<Int>
 
 // A point of a lattice, where it is on the plate.
@@ -31,16 +31,12 @@ pub fn rod(start: Joint, end: Joint, turn: F64) -> Solid {
     (across * angle.cos() + other_way * angle.sin()) * octagon_reach
   })
 
-  Solid {
-    corners: start.surround(outward) + end.surround(outward),
-    faces: rod_faces,
-    least_radius: min(start.radius, end.radius),
-  }
+  Solid { corners: start.surround(outward) + end.surround(outward), faces: rod_faces }
 }
 
-// The coarse ball strays from its radius by 11.5%, and the fine one by 3.4%. An STL file can move a
-// corner by another 0.000053 mm, which would take a coarse ball smaller than this past 15%.
-const min_coarse_radius = 0.0025
+// The coarse ball strays from its radius by 11.5%, and the fine one by 3.4%. Rounding and cutting
+// can move a corner by another 0.00013 mm, so a ball with a radius below this has to be a fine one.
+const min_coarse_radius = 0.005
 
 pub fn ball(joint: Joint) -> Solid {
   if joint.radius < min_coarse_radius { fine_ball.around(joint) } else { coarse_ball.around(joint) }
@@ -118,5 +114,5 @@ fn UnitBall.subdivided(self) -> UnitBall {
 }
 
 fn UnitBall.around(self, joint: Joint) -> Solid {
-  Solid { corners: joint.surround(@corners), faces: @faces, least_radius: joint.radius }
+  Solid { corners: joint.surround(@corners), faces: @faces }
 }

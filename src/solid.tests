@@ -38,7 +38,7 @@ test "a rod has eight flat sides, and square ends with the areas of their circle
 }
 
 test "a ball's corners and faces are all near its radius" {
-  (diameter, faces, stray) = each((1, 80, 0.035), (4, 80, 0.035), (5, 20, 0.115), (800, 20, 0.115))
+  (diameter, faces, stray) = each((1, 80, 0.035), (9, 80, 0.035), (10, 20, 0.115), (800, 20, 0.115))
   middle = joint((1, 2, 3), diameter)
   solid = ball(middle)
   expect solid.faces.size == faces

@@ -24,13 +24,12 @@ fn fan<E>(size: Int, corner: fn(Int) -> Vec3<F64>, visit: fn(Triangle) fails E) 
   }
 }
 
-// Cutting very near a corner would leave slivers that rounding turns inside out, so such a corner
-// is moved onto the plate. This is four of an STL file's steps, at the far end of the largest
-// plate.
-const max_snap = 0.00025
-
 fn cut_at_plate(solid: Solid) -> List<Polygon> {
-  snap = min(max_snap, solid.least_radius / 100.0)
+  // Cutting very near a corner would leave slivers that rounding turns inside out, so such a corner
+  // is moved onto the plate. Rounding is coarser away from the origin.
+  farthest = solid.corners.map(corner => corner.xy().max_abs_component()).max_by(far => far)
+    else panic("a solid has a corner")
+  snap = farthest * F64(F32.epsilon())
   corners =
     solid.corners.map(corner => if corner.z.abs() < snap { on_plate(corner) } else { corner })
   kept = solid.faces.filter_map(face => part_above(face.map(index => corners[index])))

@@ -13,6 +13,7 @@ fn checked_volume(shape: Solid) -> F64 {
   found = facets(shape)
   expect mesh.is_closed(found)
   expect mesh.faces_outward(found)
+  expect mesh.has_no_fold(found)
   expect mesh.corners(found).all(corner => corner.z >= 0.0)
   mesh.volume(found)
 }
@@ -68,6 +69,15 @@ test "the thinnest rod is sound where it's cut" {
   expect checked_volume(rod(start, end, turn: 0.0)) > 0.0
 }
 
+test "a disk is closed and right side out, though its cut face has a sliver 3 nanometers wide" {
+  start = joint(78.903, 78.906, 0.001, radius: 26.3025)
+  end = joint(78.904, 78.907, 0.003, radius: 0.005)
+  for turn in 0..100 {
+    found = facets(rod(start, end, F64(turn) / 100.0))
+    expect mesh.is_closed(found) and mesh.volume(found).is_near(0.888, 0.005)
+  }
+}
+
 type Step = Int where 0 <= it <= 6
 type Micrometers = Int where 1 <= it <= 5000
 
@@ -82,4 +92,26 @@ test "any rod or ball near the plate is sound" (
   end = joint(F64(to.0), F64(to.1), F64(to.2) / 4.0, F64(diameters.1) / 2000.0)
   expect checked_volume(ball(start)) > 0.0
   expect checked_volume(rod(start, end, F64(turn) / 16.0)) > 0.0
+}
+
+type Position = Int where 10_000 <= it <= 990_000
+type Thin = Int where 1 <= it <= 20
+
+test "a thin rod is closed and faces outward, anywhere on the largest plate" (
+  at: (Position, Position),
+  lean: (Step, Step, Step),
+  diameter: Thin,
+  turn: u16,
+) {
+  if lean == (3, 3, 0) { return }
+  start = joint(F64(at.0) / 1000.0, F64(at.1) / 1000.0, 0.0, F64(diameter) / 2000.0)
+  end = Joint {
+    ..start,
+    center: start.center + vec3(F64(lean.0 - 3), F64(lean.1 - 3), F64(lean.2)),
+  }
+
+  // The thinnest is only 17 rounding steps wide, so it doesn't stay quite convex.
+  found = facets(rod(start, end, F64(turn) / 997.0))
+  expect mesh.is_closed(found)
+  expect mesh.faces_outward(found)
 }
