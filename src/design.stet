@@ -68,6 +68,19 @@ fn from_file(file: DesignFile) -> Design {
     is_within_limit(file.shapes, file.cell, file.plate is not none)
   }
 
+  // The same goes for a sample that doesn't fit the plate.
+  claim if succeeds {
+    if result.plate is some(given) {
+      all_fit(result.shapes, result.profiles, result.grid_mm, given)
+    }
+  }
+
+  claim before Cell.new(_, _) {
+    if file.plate is some(given) {
+      all_fit(file.shapes, file.thickness_mm, file.grid_mm, parse_plate(given))
+    }
+  }
+
   check_names("shapes", file.shapes.keys())
   check_names("thickness_mm", file.thickness_mm.keys())
   plate = file.plate.map(given => parse_plate(given))
@@ -123,6 +136,8 @@ fn strut_count(shape: Shape, cell: CellFile) -> i128 {
 }
 
 fn check_fit(file: DesignFile, plate: Plate) {
+  claim succeeds == all_fit(file.shapes, file.thickness_mm, file.grid_mm, plate)
+
   for shape_name, shape in file.shapes {
     for profile_name, profile in file.thickness_mm {
       envelope = Envelope(shape, profile, file.grid_mm)
@@ -132,6 +147,23 @@ fn check_fit(file: DesignFile, plate: Plate) {
           "plate.size_mm",
           "is too small for {shape_name}_{profile_name}, which needs {needed} with its margin",
         )
+      }
+    }
+  }
+}
+
+spec fn all_fit(
+  shapes: Map<Text, Shape>,
+  profiles: Map<Text, Profile>,
+  grid_mm: GridStep,
+  plate: Plate,
+) -> Bool {
+  every _, shape in shapes {
+    every _, profile in profiles {
+      every diameter in profile {
+        grid_mm * shape.bounds().width + diameter * 2 <= plate.width
+          and grid_mm * shape.bounds().depth + diameter * 2 <= plate.depth
+          and grid_mm * shape.bounds().height + diameter <= plate.height
       }
     }
   }

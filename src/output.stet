@@ -5,7 +5,6 @@ import ./design { Design }
 import ./drawing
 import ./layers
 import ./layout { Layout, Placement }
-import ./plate { Envelope }
 import ./plate_map
 import ./sample { Sample, for_each_sample }
 import ./sheet
@@ -24,6 +23,16 @@ pub fn Outcome.status_line(self) -> Text {
 pub fn save_family(design: Design, folder: Path) -> List<Outcome> {
   claim before add_sample(_, sample, _) { sample.belongs_to(design) }
 
+  // With a plate, the ready samples and no others get a place on it that's their own size.
+  claim before add_sample(_, sample, placement) {
+    (placement is not none) == (design.plate is not none and sample.block.is_ready())
+      and if placement is some(placed) and design.plate is some(plate) {
+        placed.name == sample.name
+          and placed.envelope == sample.envelope()
+          and placed.is_within(plate)
+      }
+  }
+
   // Each sample that's written is reported.
   claim if succeeds {
     every add_sample(_, sample, _) returned outcome {
@@ -39,9 +48,11 @@ pub fn save_family(design: Design, folder: Path) -> List<Outcome> {
   }
 
   var outcomes = List<Outcome>()
-  var layout = design.plate.map(plate => Layout(plate))
   file_trees.save_tree_with(folder, options, tree => {
+    var layout = design.plate.map(plate => Layout(plate))
     for_each_sample(design, sample => {
+      invariant layout?.plate == design.plate
+
       placement = place_if_ready(edit layout, sample)
       outcomes.push(add_sample(edit tree, sample, placement))
     })
@@ -54,9 +65,17 @@ pub fn save_family(design: Design, folder: Path) -> List<Outcome> {
 
 // There's no layout if the design has no plate.
 fn place_if_ready(edit layout: Layout?, sample: Sample) -> Placement? {
+  claim layout?.plate == (old layout)?.plate
+  claim (result is not none) == (layout is not none and sample.block.is_ready())
+  claim if result is some(placed) and layout is some(after) {
+    placed.name == sample.name
+      and placed.envelope == sample.envelope()
+      and placed.is_within(after.plate)
+  }
+
   if not sample.block.is_ready() { return none }
   edit plates = layout else return none
-  plates.place(sample.name, Envelope(sample.block.shape, sample.profile, sample.design.grid_mm))
+  plates.place(sample.name, sample.envelope())
 }
 
 fn add_sample(edit tree: TreeWriter, sample: Sample, placement: Placement?) -> Outcome {
@@ -65,6 +84,13 @@ fn add_sample(edit tree: TreeWriter, sample: Sample, placement: Placement?) -> O
       and result.status == sample.block.status()
       and result.is_ready == sample.block.is_ready()
   }
+
+  // A sample has one STL file if it's placed, and none if it isn't.
+  claim if succeeds {
+    stl.write.calls.size == if placement is none { 0 } else { 1 }
+  }
+
+  claim before stl.write(written, placed, _) { identical(written, sample) and placement == placed }
 
   estimate = weight.estimate(sample)
   tree.add_folder(sample.name)

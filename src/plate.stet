@@ -10,9 +10,12 @@ pub data Plate { width: Side, depth: Side, height: Side, gap: Gap }
 
 // The box around a sample's shape, with a margin on its four sides and on top for the metal that
 // sticks out. Seen from above, it's the sample's footprint.
-pub data Envelope { width: Millimeters, depth: Millimeters, height: Millimeters, margin: Diameter }
+pub data Envelope { width: Extent, depth: Extent, height: Extent, margin: Diameter }
+pub type Extent = Millimeters where it > 0
 
 pub fn Envelope.new(shape: Shape, profile: Profile, grid_mm: Millimeters) -> Envelope {
+  claim profile.has(result.margin) and profile.all(diameter => diameter <= result.margin)
+
   bounds = shape.bounds()
   margin = profile.max() else panic("a profile has a diameter")
   Envelope {

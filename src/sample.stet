@@ -2,6 +2,7 @@
 import ./block { Block }
 import ./design { Design }
 import ./grid { Point }
+import ./plate { Envelope }
 import ./shape { Shape }
 import ./support { Slope }
 import ./thickness { Diameter, Millimeters, Profile }
@@ -31,6 +32,8 @@ pub spec fn Sample.belongs_to(self, family: Design) -> Bool {
 }
 
 pub fn Sample.height(self) -> grid.Length { @block.shape.bounds().height }
+
+pub fn Sample.envelope(self) -> Envelope { Envelope(@block.shape, @profile, @design.grid_mm) }
 
 pub fn Sample.diameter_at(self, point: Point) -> Diameter {
   claim if point.z == 0 { result == @profile[0] }

@@ -60,6 +60,14 @@ fn locate(
   placement: Placement,
   point: Point,
 ) -> (Millimeters, Millimeters, Millimeters) {
+  // The footprint has room for a whole diameter around each point, and so does the height.
+  claim if placement.envelope == sample.envelope() and sample.block.lattice.points.has(point) {
+    spec reach = sample.diameter_at(point)
+    placement.x + reach <= result.0 <= placement.x + placement.envelope.width - reach
+      and placement.y + reach <= result.1 <= placement.y + placement.envelope.depth - reach
+      and 0 <= result.2 <= placement.envelope.height - reach
+  }
+
   margin = placement.envelope.margin
   (
     placement.x + margin + sample.millimeters(point.x),

@@ -1,13 +1,12 @@
 import ./helpers { with_hut }
 import ./inspection { inspect }
 import ./mesh
-import ./plate { Envelope }
 import ./tables
 
 // Returns the hut's file once it has passed inspection, with its footprint at (x, y).
 fn inspected_hut(changes: [(Str, Str)], x: Millimeters, y: Millimeters) -> List<u8> {
   with_hut(changes, sample => {
-    envelope = Envelope(sample.block.shape, sample.profile, sample.design.grid_mm)
+    envelope = sample.envelope()
     placement = Placement { name: sample.name, plate_number: 1, x, y, envelope }
     var stl = List<u8>()
     write(sample, placement, piece => stl.extend(piece))
