@@ -12,11 +12,11 @@ import ./stl
 import ./tables
 import ./weight
 
-pub data Outcome { name: Text, status: Text, is_ready: Bool, placement: Placement? }
+pub data Outcome { name: Text, status: Text, is_ready: Bool, placed_on: Text? }
 
 pub fn Outcome.status_line(self) -> Text {
-  placement = @placement else return "{@name}: {@status}"
-  "{@name}: {@status} on {placement.describe()}"
+  placed_on = @placed_on else return "{@name}: {@status}"
+  "{@name}: {@status} on {placed_on}"
 }
 
 // The folder appears whole or not at all. It has to be new or empty.
@@ -103,7 +103,7 @@ fn add_sample(edit tree: TreeWriter, sample: Sample, placement: Placement?) -> O
     name: sample.name,
     status: sample.block.status(),
     is_ready: sample.block.is_ready(),
-    placement,
+    placed_on: placement.map(placed => placed.describe()),
   }
 }
 
