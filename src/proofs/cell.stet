@@ -114,8 +114,9 @@ proof fn two_pieces_meet_only_at_ends(
       }
     }
   } by {
-    // The point isn't a joint, so both pieces run through it, and in the same direction.
     repeats_wrap_alike(on_a, on_b, size)
+
+    // The point isn't a joint, so both pieces run through it, and in the same direction.
     prove not b.ends_at(on_b) and whole_a.steps().step == whole_b.steps().step
 
     // Neither stops short of the other, since its end would have split the other.

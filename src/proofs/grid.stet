@@ -33,8 +33,10 @@ proof fn euclid_finds_gcd(a: Span, b: Span) {
   spec found = euclid(a, b)
   spec gcd = a.gcd(b)
   if a != 0 or b != 0 {
-    // Each of the two divides the other.
+    // What's found divides the gcd.
     prove gcd % found.divisor == 0
+
+    // The gcd divides it too, so they're equal.
     prove found.divisor == gcd * (a / gcd * found.a_times + b / gcd * found.b_times)
   }
 }

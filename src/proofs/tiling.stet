@@ -77,7 +77,7 @@ proof fn tiled_struts_meet_only_at_ends(a: Strut, b: Strut, cell: Cell, shape: S
 
   // Each is what's left of some strut of the pattern.
   has_origin(a, cell, shape, trim)
-  has_origin(b, cell, shape, trim)
+  has_origin(b, cell, shape, trim)  // This may be the same strut, or another.
   prove every from_a: Origin {
     every from_b: Origin {
       every point: Point {
