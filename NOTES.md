@@ -36,7 +36,7 @@ None.
 - `Placed on` is the last row of a sheet's table, and a sample that isn't placed has no such row. The headings of sheets and drawings don't give the position.
 - Rods are turned about their own axes by differing angles, so that a slicer doesn't mistake two that meet for one broken solid.
 - A corner of a rod or ball that's within 0.00012 mm of z = 0 may be moved onto it.
-- A map has its origin at the bottom left, like the drawings. A footprint that's too small for its name shows a number, which the map's key explains.
+- A map has its origin at the bottom left, like the drawings. A footprint that's too small for its name shows a number, which the map's key explains. The map grows up to tenfold to keep those numbers legible, and beyond that you have to zoom in.
 - The same design always gives the same files.
 - The output folder's parent has to exist, and the folder can't be given as `.` or be a link.
 - A run that's killed leaves a folder named .partial-tree-of-FOLDER beside the output, which the next run into FOLDER removes.

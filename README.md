@@ -1,6 +1,6 @@
 # lattice
 
-Makes families of lattice test pieces for a metal printer. It repeats a cell of struts through each shape, joins shared points, trims at the boundary and removes loose fragments. Then it writes every shape in every thickness, and says which are ready to print.
+Makes families of lattice test pieces for a metal printer. It repeats a cell of struts through each shape, joins shared points, trims at the boundary and removes loose fragments. Then it writes every shape in every thickness, and says which are ready to print. Given a plate, it also lays the ready ones out as STL files for a slicer.
 
 Build it with `stet release -o out/lattice`, and run it on a design and a new or empty folder:
 
@@ -44,12 +44,13 @@ Sizes and positions are whole grid steps, up to 1,000,000. The base is at z = 0.
 | `thickness_mm` | Strut diameters, from 0.001 to 1000, at evenly spaced heights from bottom to top. One is uniform, two make a taper, and three can make a waist, if there are points halfway up. |
 | `trim` | Optional. A strut that crosses the boundary is `cut` back to its last grid point inside (the default), or left out with `drop`. |
 | `layer_height` | Optional. How many grid steps each drawing covers. The default is the cell's height. |
+| `plate` | Optional. See [Build plates](#build-plates). |
 
 Struts are joined only where they meet at a grid point. A cell whose struts cross between grid points is accepted, but they aren't joined there, so some may be removed as loose. A body-centered cell with an odd side is the usual case. A finer grid can join them: for that cell, halve `grid_mm` and double every size and position.
 
 The names of shapes and thicknesses use lower-case letters, digits and hyphens.
 
-A shape may count as at most 5,000,000 struts. To count them, divide each side of the box around it by the cell's, round each up, and multiply the three by the number of struts listed in the cell. If any shape is over the limit, the command names the first, writes nothing and exits with 2.
+A shape may count as at most 5,000,000 struts, or 500,000 with a plate. To count them, divide each side of the box around it by the cell's, round each up, and multiply the three by the number of struts listed in the cell. If any shape is over the limit, the command names the first, writes nothing and exits with 2.
 
 ## What it writes
 
@@ -68,6 +69,31 @@ A sample that has a strut is *short* if none of its points is above the base, or
 
 A million struts take about 5 seconds and 400 MB, and both grow in proportion. The limit counts struts before they're split where they meet, so a body-centered box at the limit has 10 million, and takes about half a minute and 2.6 GB. Cutting is slower on a very fine grid: a 250 mm cone of 10 mm cells takes about 14 seconds on a grid of 0.001 mm.
 
+## Build plates
+
+    "plate": {"size_mm": [250, 250, 300], "gap_mm": 5}
+
+The size is the printer's usable width, depth and height, each from 1 to 1000. The gap is from 0 to 1000. Both are required, with up to three decimals.
+
+A sample's *margin* is the largest diameter in its thickness, and its *footprint* is the box around its shape, seen from above, widened by the margin on all four sides. Every sample, ready or not, has to fit: its footprint on the plate, and its shape's height plus its margin under the plate's. Otherwise the command names the first that doesn't, writes nothing and exits with 2.
+
+Ready samples are placed in order and never turned, in rows from (0, 0), one gap apart. One that would pass the plate's width starts a new row, and one that would pass its depth starts a new plate. The status line and the sheet give the footprint's corner with the least x and y:
+
+    cube_even: READY on plate 2 at (18.6, 0) mm
+
+Each plate gets a folder, named plate-1, plate-2 and so on.
+
+| File | Contents |
+|-|-|
+| map.svg | The plate from above, to scale, with its origin marked and each footprint named. A footprint that's too small for its name has a number, and a key lists them all. |
+| SAMPLE.stl | Binary STL, in millimeters and in the plate's coordinates, so a plate's files load already arranged. |
+
+Each strut is an eight-sided rod, whose ends have the areas of circles of their diameters. Each point is a faceted ball, within 15% of its radius. They're cut off flat at z = 0. Each is closed, and they overlap, for the slicer to unite. **The sheet's weight leaves out the balls,** so a printed sample is somewhat heavier.
+
+**STL files are large:** about 1.4 kB for each strut and 1 kB for each point, or 4 kB for a point under 0.01 mm across. The example's cube is 1 MB. A body-centered box at the limit has a million struts and is 1.7 GB, for each thickness. It takes about 8 seconds, and no more memory than it does without a plate.
+
+STL rounds coordinates, by up to 0.00003 mm at the far end of the largest plate. That only matters at sizes that no printer builds. It distorts a rod of 0.001 mm by several percent. A rod that's thousands of times as wide as it's long is still closed, but can have slivers too narrow to face either way.
+
 ## What's proved, and what's only tested
 
 These are proved of the lattice that's built for each sample, for any design that has been read, and any run that doesn't crash or run out of memory:
@@ -84,7 +110,10 @@ These are proved of the lattice that's built for each sample, for any design tha
 These are proved of a whole run:
 
 - Each sample is built from the shape and the thickness that its name says, with the design's other settings. That no sample is skipped is only tested.
-- A design with a shape that counts as more than 5,000,000 struts is refused before its cell or any sample is built, and before anything is written. That check refuses no other design. Working out the count, and which shape the message names, are only tested.
+- A design with a shape that counts as more than 5,000,000 struts, or 500,000 with a plate, is refused before its cell or any sample is built, and before anything is written. That check refuses no other design. Working out the count, and which shape the message names, are only tested.
+- So is a design with a sample that doesn't fit its plate, and that check refuses no other design. Which sample the message names is only tested.
+- With a plate, each ready sample that's written gets one place and one STL file, and no other sample gets either.
+- Every footprint is within the plate, and placing keeps each at least the gap from the others that it has put on that plate. Each point of a placed sample is at least its own diameter from the edges of its footprint and from the plate's top. That rods and balls stay within that room is only tested, and so are the order of rows and that a run keeps one layout for all of its samples.
 - It never exits with 0 after writing a sample that isn't ready. When it gives each of the other codes is only tested.
 - It changes the disk only by one call to Stet's library, to save a folder, and never lets that call replace a folder that's in use. That the folder then appears whole or not at all is the library's job. It's tested here against kills, power cuts, disk faults and a second run at the same time.
 
@@ -92,4 +121,6 @@ The proofs stop before the text. The rest of reading the design, the weight, and
 
 - A separate plain model is compared with generated families of up to three shapes in two thicknesses, with cells of up to 4 steps a side and shapes of up to 6. That covers the exit code, the lines that are printed, every column of both CSV files, and the sheet's verdict, reasons, cell size, size as built, diameters, counts and lists of faults. For each drawing, it covers the heading and how many struts and faults are shown.
 - In those families, a sheet's weight has to be its volume times the density, and the volume no more than that of all its rods. The volume itself is compared with known formulas for a few designs, and with a rough, separate measurement for generated ones.
+- Positions are compared with a plain model of placing. For generated families on plates, the status lines, sheets, maps' keys and STL files are read back. Each strut and point in the CSV files has to have a solid of the right size in the right place, which is closed, faces outward and stays over its footprint.
+- A map's label is tested to be legible and inside its footprint, for generated names and sizes. Where things are on a map is tested on examples.
 - The rest of the sheet, and where things are in a drawing, are tested on examples.
