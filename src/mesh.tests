@@ -1,5 +1,4 @@
 // Measures triangles as a slicer would, and shares no code with the program.
-import arrays
 import math { tau }
 import vectors { Vec3 }
 
@@ -34,7 +33,8 @@ pub fn encloses(facet: Facet, facets: [Facet]) -> Bool {
 
 // This is Van Oosterom and Strackee's formula.
 fn solid_angle(facet: Facet, eye: Vec3<F64>) -> F64 {
-  [a, b, c] = arrays.map(facet, corner => (corner - eye).normalize_or_zero())
+  toward = facet.map(corner => (corner - eye).normalize_or_zero())
+  (a, b, c) = (toward[0], toward[1], toward[2])
   2.0 * a.dot(b.cross(c)).atan2(1.0 + a.dot(b) + b.dot(c) + c.dot(a))
 }
 
