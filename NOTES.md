@@ -2,13 +2,13 @@
 
 ## Open questions
 
-None.
+- **Is a sample short if it's pruning that lowers its top by a cell or more?** The ticket doesn't say, and *short* was defined by loose fragments alone. Here it is, since pruning can take all but the bottom row, and a stump that's READY wastes a print. The pruned sample's top is compared with the top after trimming.
 
 ## Rules that must always hold
 
 1. Every point lies on the whole-number grid, inside the block that I described.
 2. A point or a strut that neighboring cells share is written once.
-3. Every strut that's written connects to the base, and none that connects is thrown away.
+3. Every strut that's written connects to the base, and none that connects is thrown away, except by pruning that I asked for.
 4. A sample with a point that would begin in midair is never marked ready.
 5. Every strut that's too flat to print is on the sample's sheet, and that sample isn't marked ready.
 6. A run never leaves me half a family, or new files mixed with old ones, and never deletes a file of mine.
@@ -16,6 +16,8 @@ None.
 8. A design over the limit on struts is refused before anything is built or written. So is one with a sample that doesn't fit its plate.
 9. With a plate, every ready sample, and no other, is on exactly one plate, as closed solids for all of its struts and points.
 10. All metal is within the plate's size, and no two samples are closer than the gap.
+11. Pruning leaves no point in midair, and takes only the struts that end at such points. So it takes nothing from a sample that has none. It never moves, shortens, merges or adds a strut.
+12. Without `prune`, or with false, nothing is pruned and no file mentions pruning.
 
 ## Other rules
 
@@ -27,6 +29,7 @@ None.
 - Separate pieces are all kept if each stands on the base.
 - A strut that lies on the base is never too flat, and nor is one at exactly the minimum angle.
 - A level strut doesn't support a point, even if the minimum angle is 0.
+- A point that pruning leaves in midair is pruned in its turn. All that goes this way counts as pruned, and not as loose, even if it was cut off from the base along the way.
 - Diameters are set at points, so a waist that falls partway along a strut doesn't narrow it. That doesn't affect whether the sample is ready. The sheet gives the thinnest and thickest that are built.
 - Points and struts are written as CSV.
 - The weight counts metal once wherever struts overlap, and leaves out what's below the base. It's good to about 0.2%, or a few percent where thousands of struts crowd together.
