@@ -3,6 +3,7 @@
 import ./cell { Cell }
 import ./grid { Length, Strut }
 import ./lattice { Lattice }
+import ./pruning
 import ./shape { Shape }
 import ./support { Faults, Slope }
 import ./tiling { Trim }
@@ -11,6 +12,7 @@ pub type Block {
   pub readonly shape: Shape,
   pub readonly lattice: Lattice,
   pub readonly loose_struts_removed: Int,
+  pub readonly struts_pruned: Int,
   pub readonly short_at: Int?,  // The height of its highest point, if it's short.
   pub readonly limit: Slope,
   pub readonly faults: Faults,
@@ -26,12 +28,17 @@ pub type Block {
     every j in 0..i { not @lattice.struts[i].overlaps(@lattice.struts[j]) }
   }
 
-pub fn Block.new(cell: Cell, shape: Shape, trim: Trim, limit: Slope) -> Block {
+pub fn Block.new(cell: Cell, shape: Shape, trim: Trim, limit: Slope, prune: Bool = false) -> Block {
   claim result.shape == shape and result.limit == limit
 
-  // The lattice is all that tiling gives and that connects to the base, and the rest is counted.
-  claim result.lattice.is_connected_part_of(tiling.tile(cell, shape, trim))
-  claim result.lattice.struts.size + result.loose_struts_removed
+  // Without pruning, the lattice is all that tiling gives and that connects to the base.
+  claim if not prune {
+    result.lattice.is_connected_part_of(tiling.tile(cell, shape, trim))
+      and result.struts_pruned == 0
+  }
+
+  // The rest is counted.
+  claim result.lattice.struts.size + result.struts_pruned + result.loose_struts_removed
     == tiling.tile(cell, shape, trim).size
 
   // A ready block rises from the base, to less than a cell below all that trimming left.
@@ -52,11 +59,14 @@ pub fn Block.new(cell: Cell, shape: Shape, trim: Trim, limit: Slope) -> Block {
   }
 
   struts = tiling.tile(cell, shape, trim)
-  lattice = Lattice.without_loose_fragments(struts)
+  connected = Lattice.without_loose_fragments(struts)
+  connected_count = connected.struts.size
+  lattice = if prune { pruning.prune(connected) } else { connected }
   faults = support.find_faults(lattice, limit)
   Block {
     shape,
-    loose_struts_removed: struts.size - lattice.struts.size,
+    loose_struts_removed: struts.size - connected_count,
+    struts_pruned: connected_count - lattice.struts.size,
     short_at: top_if_short(lattice, struts, cell.size.height),
     lattice,
     limit,
@@ -64,8 +74,8 @@ pub fn Block.new(cell: Cell, shape: Shape, trim: Trim, limit: Slope) -> Block {
   }
 }
 
-// A lattice is short if it never leaves the base, or if it lost a cell's height with its loose
-// fragments. That's measured from the trimmed struts, since no lattice fills the tip of a cone.
+// A lattice is short if it never leaves the base, or if it lost a cell's height with what was loose
+// or pruned. That's measured from the trimmed struts, since no lattice fills the tip of a cone.
 fn top_if_short(lattice: Lattice, trimmed: Set<Strut>, cell_height: Length) -> Int? {
   top = try lattice.points.map(point => point.z).max()
   if top == 0 or trimmed.any(strut => strut.high.z - top >= cell_height) { top } else { none }

@@ -20,6 +20,7 @@ pub data Design {
   min_angle: Degrees,
   cell: Cell,
   trim: Trim,
+  prune: Bool,
   shapes: Map<Text, Shape>,
   profiles: Map<Text, Profile>,
   layer_height: Length,
@@ -39,6 +40,7 @@ data DesignFile is Json {
   min_angle_degrees: Degrees,
   cell: CellFile,
   trim: Trim = :cut,
+  prune: Bool = false,
   shapes: Map<Text, Shape>,
   thickness_mm: Map<Text, Profile>,
   layer_height: Length?,
@@ -92,6 +94,7 @@ fn from_file(file: DesignFile) -> Design {
     min_angle: file.min_angle_degrees,
     cell: parse_cell(file.cell),
     trim: file.trim,
+    prune: file.prune,
     shapes: file.shapes,
     profiles: file.thickness_mm,
     layer_height: file.layer_height else file.cell.size.2,

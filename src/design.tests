@@ -1,5 +1,6 @@
 import ./helpers {
   body_centered_json, box, box_json, hut_design, on_plate, one_strut_json, steel_design, strut,
+  with_prune,
 }
 
 fn verdict(source: Str) -> Text {
@@ -59,6 +60,14 @@ test "what's missing, misspelled or repeated is named" {
   expect complaint("[0.4, 0.2]", "[]") == `"thickness_mm.*, line 11": needs at least one diameter`
   expect complaint(`"taper": [0.4, 0.2]`, "") == `"thickness_mm": needs at least one entry`
   expect complaint(`"right": [`, `"left": [`) == `"cell.points.*, line 7": appears twice`
+}
+
+test "a design is pruned only if it says true" {
+  expect parse(with_prune(hut_design)).prune
+  expect not parse(with_prune(hut_design, "false")).prune and not parse(hut_design).prune
+  expect verdict(with_prune(hut_design, each("0", "1", `"yes"`, `"true"`, "[]")))
+    == `"prune": must be true or false`
+  expect verdict(with_prune(hut_design, "null")) == `"prune": is null`
 }
 
 fn too_large(name: Str, count: Str, limit: Str = "5,000,000") -> Text {

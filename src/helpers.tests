@@ -65,6 +65,11 @@ pub fn on_plate(source: Str, size: Str, gap: Str) -> Text {
   source.replace(`"grid_mm"`, "{plate}, \"grid_mm\"")
 }
 
+// Adds `prune` to a design. `value` is its JSON.
+pub fn with_prune(source: Str, value: Str = "true") -> Text {
+  source.replace(`"grid_mm"`, "\"prune\": {value}, \"grid_mm\"")
+}
+
 pub fn box_json(name: Str, width: Int, depth: Int, height: Int) -> Text {
   "\"{name}\": \{\"type\": \"box\", \"width\": {width}, \"depth\": {depth}, \"height\": {height}}"
 }

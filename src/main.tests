@@ -6,6 +6,7 @@ import server/scenarios {
 import vectors { vec3 }
 import ./helpers {
   body_centered_json, box_json, cylinder_json, hut_design, on_plate, one_strut_json, steel_design,
+  with_prune,
 }
 import ./inspection { inspect }
 import ./model { Case, Expected, Family, printable, thousandths }
@@ -129,6 +130,25 @@ test "height that's lost to trimming doesn't make a sample short" with scenarios
   with_tool(() => {
     expect run_design(steel_design(body_centered_json(4), shapes, trim: "drop"))
       == CommandResult { stdout: "spire_t: READY\nodd_t: READY\n" }
+  })
+}
+
+// Each row stands on a hook that hangs from the post below, so pruning leaves only the first post.
+// That's 3 steps high, so the top drops by 3 or 4.
+test "a sample that pruning lowers by a whole cell is short" with scenarios {
+  hooked = """
+    \{"size": [4, 4, 4], "struts": [["foot", "head"], ["head", "hook"], ["hook", "next"]],
+    "points": \{"foot": [0, 0, 0], "head": [0, 0, 3], "hook": [1, 0, 2], "next": [0, 0, 4]}}
+    """
+  shapes = [box_json("six", 3, 3, 6), box_json("seven", 3, 3, 7)]
+  with_tool(() => {
+    expect run_design(with_prune(steel_design(hooked, shapes)))
+      == CommandResult { exit_code: 1, stdout: "six_t: READY\nseven_t: NOT READY\n" }
+    sheet = written("out/seven_t/sheet.txt")
+    expect sheet.starts_with(
+      "seven_t: NOT READY\n- The lattice stops at 3 mm of the 7 mm asked for.\n\n"
+    )
+    expect sheet.contains("Loose struts removed  0\nStruts pruned         4\n")
   })
 }
 

@@ -21,6 +21,7 @@ pub data Settings {
   cell: (CellSide, CellSide, CellSide),
   ends: [((Tick, Tick, Tick), (Tick, Tick, Tick)); 5],
   drops: Bool,
+  prune: Bool?,
   limit: Limit,
   grid: Micrometers,
   density: Density,
@@ -80,9 +81,10 @@ pub fn Family.source(self) -> Text {
     profiles.push("\"t{t}\": [{diameters.map(diameter => thousandths(diameter)).join(", ")}]")
   }
 
-  Settings { cell, drops, limit, grid, density, .. } = @settings
+  Settings { cell, drops, prune, limit, grid, density, .. } = @settings
+  prune_field: Text = if prune is some(value) { "\"prune\": {value}," } else { "" }
   """
-    \{"grid_mm": {thousandths(grid)},
+    \{"grid_mm": {thousandths(grid)}, {prune_field}
     "material": \{"name": "", "density_g_cm3": {thousandths(density)}},
     "min_angle_degrees": {45 * Int(limit)}, "trim": "{if drops { "drop" } else { "cut" }}",
     "shapes": \{{shapes.join(", ")}}, "thickness_mm": \{{profiles.join(", ")}},
@@ -239,6 +241,12 @@ fn is_in_midair(spot: Spot, bars: [Bar]) -> Bool {
   spot.2 > 0 and not bars.any(((a, b)) => (a == spot and b.2 < a.2) or (b == spot and a.2 < b.2))
 }
 
+// Leaves out every bar that ends in midair, until none does.
+fn without_midair(bars: [Bar]) -> List<Bar> {
+  kept = bars.filter(((a, b)) => not is_in_midair(a, bars) and not is_in_midair(b, bars))
+  if kept.size == bars.size { kept } else { without_midair(kept) }
+}
+
 fn highest(bars: [Bar]) -> Int { bars.flat_map(((a, b)) => [a.2, b.2]).max() else 0 }
 
 // What the model says that a sample holds.
@@ -249,17 +257,20 @@ pub type Expected {
   midair: List<Spot>,
   flat: List<Bar>,
   loose_count: Int,
+  pruned_count: Int,
   top_after_trimming: Int,
 }
 
 pub fn Expected.new(case: Case) -> Expected {
   trimmed = case.trimmed_bars()
-  bars = connected_to_base(trimmed)
+  connected = connected_to_base(trimmed)
+  bars = if case.settings.prune == true { without_midair(connected) } else { connected }
   spots = Set.of(bars.flat_map(((a, b)) => [a, b])).keys().sorted()
   Expected {
     midair: spots.filter(spot => is_in_midair(spot, bars)),
     flat: bars.filter(bar => case.is_too_flat(bar)),
-    loose_count: trimmed.size - bars.size,
+    loose_count: trimmed.size - connected.size,
+    pruned_count: connected.size - bars.size,
     top_after_trimming: highest(trimmed.keys()),
     case,
     bars,
@@ -337,6 +348,12 @@ pub fn Expected.compare(self, points_csv: Str, struts_csv: Str, sheet: Str) {
   expect lines.has("Points {@spots.size.with_commas()}")
   expect lines.has("Struts {@bars.size.with_commas()}")
   expect lines.has("Loose struts removed {@loose_count.with_commas()}")
+  if @case.settings.prune == true {
+    expect lines.has("Struts pruned {@pruned_count.with_commas()}")
+  } else {
+    expect not sheet.contains("pruned")
+  }
+
   expect lines.filter(line => line.count("(") == 1) == midair_rows
   expect lines.filter(line => line.count("(") == 2) == flat_rows
   expect lines.filter(line => line.contains(" as built ")) == as_built(rows(points_csv))

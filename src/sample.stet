@@ -12,7 +12,7 @@ pub data Sample { name: Text, design: read Design, block: read Block, profile: r
 // A family has a sample for every shape in every thickness. Only one block is in memory at a time.
 pub fn for_each_sample<E>(design: Design, visit: fn(Sample) fails E) {
   for shape_name, shape in design.shapes {
-    block = Block(design.cell, shape, design.trim, Slope(design.min_angle))
+    block = Block(design.cell, shape, design.trim, Slope(design.min_angle), design.prune)
     for profile_name, profile in design.profiles {
       visit(Sample { name: "{shape_name}_{profile_name}", design, block, profile })
     }
@@ -25,7 +25,7 @@ pub spec fn Sample.belongs_to(self, family: Design) -> Bool {
     any profile_name, profile in family.profiles {
       @name == "{shape_name}_{profile_name}"
         and @profile == profile
-        and @block == Block(family.cell, shape, family.trim, Slope(family.min_angle))
+        and @block == Block(family.cell, shape, family.trim, Slope(family.min_angle), family.prune)
         and identical(@design, family)
     }
   }

@@ -50,15 +50,21 @@ fn facts(sample: Sample, estimate: Estimate, placement: Placement?) -> Text {
     ["Minimum angle", "{design.min_angle.text().without_trailing_zeros()} degrees above level"],
   ]
 
-  totals: List<List<Text>> = [
+  var counts: List<List<Text>> = [
     ["Points", sample.block.lattice.points.size.with_commas()],
     ["Struts", sample.block.lattice.struts.size.with_commas()],
     ["Loose struts removed", sample.block.loose_struts_removed.with_commas()],
+  ]
+  if design.prune {
+    counts.push(["Struts pruned", sample.block.struts_pruned.with_commas()])
+  }
+
+  estimates: List<List<Text>> = [
     ["Estimated volume", "{estimate.volume_mm3.to_fixed(2)} mm3"],
     ["Estimated weight", "{estimate.grams.to_fixed(3)} g"],
   ]
 
-  var rows = asked_for + as_built(sample) + totals
+  var rows = asked_for + as_built(sample) + counts + estimates
   if placement is some(placed) { rows.push(["Placed on", placed.describe()]) }
   unicode.format_table(rows, [])
 }

@@ -80,6 +80,23 @@ test "a short sample's reason comes after its others" {
     """)
 }
 
+test "with pruning, a sheet says how many struts it took, even if that's none" {
+  prune = (`"grid_mm"`, `"prune": true, "grid_mm"`)
+  expect sheet([prune])
+    == sheet([]).replace("removed  0\n", "removed  0\nStruts pruned         0\n")
+
+  // At a width of 3, the roof's right half is cut back to a stub that hangs from the ridge.
+  expect sheet([prune, (`"width": 4`, `"width": 3`)]).contains("""
+    Size as built         1 x 0 x 2 mm, between the outermost points
+    Diameter as built     0.2 mm at the thinnest, 0.4 mm at the thickest
+    Points                3
+    Struts                2
+    Loose struts removed  0
+    Struts pruned         1
+
+    """)
+}
+
 test "round shapes are described" {
   box = `"box", "width": 4, "depth": 1`
   expect sheet([(box, `"cylinder", "diameter": 20`)])
