@@ -86,6 +86,31 @@ pub fn one_strut_json(side: Int, end: (Int, Int, Int)) -> Text {
     """
 }
 
+// A cubic cell of 8 steps. Each strut is written as its ends' coordinates, such as "000-044".
+fn cell_json(struts: Str) -> Text {
+  ends = struts.words().map(word => word.split('-').map(end => "{end}"))
+  points = Set.of(ends.flat_map(pair => pair))
+    .map(name => "\"{name}\": [{name[..1]}, {name[1..2]}, {name[2..]}]")
+  pairs = ends.map(pair => "[\"{pair[0]}\", \"{pair[1]}\"]")
+  "\{\"size\": [8, 8, 8], \"points\": \{{points.join(", ")}}, \"struts\": [{pairs.join(", ")}]}"
+}
+
+pub fn diamond_json() -> Text {
+  cell_json("""
+    000-222 088-266 808-626 880-662 044-222 044-266 404-222 404-626
+    440-222 440-662 448-266 448-626 484-266 484-662 844-626 844-662
+    """)
+}
+
+pub fn octet_json() -> Text {
+  cell_json("""
+    000-044 000-404 000-440 008-044 008-404 008-448 080-044 080-440 080-484
+    088-044 088-448 088-484 800-404 800-440 800-844 808-404 808-448 808-844
+    880-440 880-484 880-844 888-448 888-484 888-844 044-404 044-440 044-448
+    044-484 404-440 404-448 404-844 440-484 440-844 448-484 448-844 484-844
+    """)
+}
+
 pub fn body_centered_json(side: Int) -> Text {
   cell = """
     \{"size": [N, N, N], "struts": [["a", "g"], ["b", "h"], ["c", "e"], ["d", "f"]],

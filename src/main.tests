@@ -5,8 +5,8 @@ import server/scenarios {
 }
 import vectors { vec3 }
 import ./helpers {
-  body_centered_json, box_json, cylinder_json, hut_design, on_plate, one_strut_json, steel_design,
-  with_prune,
+  body_centered_json, box_json, cylinder_json, diamond_json, hut_design, octet_json, on_plate,
+  one_strut_json, steel_design, with_prune,
 }
 import ./inspection { inspect }
 import ./model { Case, Expected, Family, printable, thousandths }
@@ -130,6 +130,104 @@ test "height that's lost to trimming doesn't make a sample short" with scenarios
   with_tool(() => {
     expect run_design(steel_design(body_centered_json(4), shapes, trim: "drop"))
       == CommandResult { stdout: "spire_t: READY\nodd_t: READY\n" }
+  })
+}
+
+// A design on a 0.5 mm grid, with struts of 0.8 mm.
+fn fine_design(cell: Str, shapes: [Text], trim: Str = "cut") -> Text {
+  steel_design(cell, shapes, trim)
+    .replace(`"grid_mm": 1`, `"grid_mm": 0.5`)
+    .replace(`"t": [0.5]`, `"even": [0.8]`)
+}
+
+fn round_family() -> Text {
+  funnel: Text =
+    `"funnel": {"type": "cone", "bottom_diameter": 16, "top_diameter": 40, "height": 24}`
+  fine_design(body_centered_json(8), [
+    box_json("cube", 24, 24, 24),
+    cylinder_json("puck", 40, 32),
+    funnel,
+  ])
+}
+
+test "pruning makes round samples ready" with scenarios {
+  with_tool(() => {
+    source = round_family().replace("[0.8]", `[0.8], "taper": [1.2, 0.6]`)
+    expect run_design(with_prune(source)) == CommandResult {
+      stdout: """
+        cube_even: READY
+        cube_taper: READY
+        puck_even: READY
+        puck_taper: READY
+        funnel_even: READY
+        funnel_taper: READY
+
+        """,
+    }
+
+    expect written("out/cube_even/sheet.txt").contains("Struts pruned         0\n")
+    puck = written("out/puck_even/sheet.txt")
+    expect puck.contains("Struts                592\n")
+      and puck.contains("Struts pruned         112\n")
+  })
+}
+
+test "saying false to pruning is the same as saying nothing" with scenarios {
+  with_tool(() => {
+    outcome = run_design(with_prune(round_family(), "false"))
+    expect outcome == CommandResult {
+      exit_code: 1,
+      stdout: "cube_even: READY\npuck_even: NOT READY\nfunnel_even: NOT READY\n",
+    }
+
+    write_file("plain.json", round_family())
+    expect run_command("plain.json plain") == outcome
+    for name in ["points.csv", "struts.csv", "sheet.txt", "layer-1.svg"] {
+      expect written("out/puck_even/{name}") == written("plain/puck_even/{name}")
+    }
+  })
+}
+
+test "pruning takes four struts from a diamond cube, under either trim" with scenarios {
+  shapes = [box_json("cube", 24, 24, 24), box_json("odd", 30, 30, 30)]
+  source = fine_design(diamond_json(), shapes, trim: each("cut", "drop"))
+  with_tool(() => {
+    expect run_design(with_prune(source))
+      == CommandResult { stdout: "cube_even: READY\nodd_even: READY\n" }
+    cube = written("out/cube_even/sheet.txt")
+    expect cube.contains("Struts                428\n")
+      and cube.contains("Struts pruned         4\n")
+  })
+}
+
+test "a strut that's too flat isn't pruned for that" with scenarios {
+  with_tool(() => {
+    expect run_design(with_prune(fine_design(octet_json(), [cylinder_json("puck", 40, 32)])))
+      == CommandResult { exit_code: 1, stdout: "puck_even: NOT READY\n" }
+    sheet = written("out/puck_even/sheet.txt")
+    expect sheet.contains(" struts are too flat to print.\n") and sheet.contains("midair: none\n")
+  })
+}
+
+test "a flat strut that's pruned with its tip doesn't hold a sample back" with scenarios {
+  pegged = """
+    \{"size": [4, 4, 4], "struts": [["foot", "head"], ["root", "tip"]],
+    "points": \{"foot": [1, 1, 0], "head": [1, 1, 4], "root": [1, 1, 2], "tip": [3, 1, 2]}}
+    """
+  with_tool(() => {
+    expect run_design(with_prune(fine_design(pegged, [box_json("pegs", 8, 4, 8)])))
+      == CommandResult { stdout: "pegs_even: READY\n" }
+  })
+}
+
+test "a text for prune writes nothing" with scenarios {
+  with_tool(() => {
+    expect run_design(with_prune(round_family(), `"yes"`)) == CommandResult {
+      exit_code: 2,
+      stderr: "lattice: design.json: \"prune\": must be true or false\n",
+    }
+
+    expect read_file("out/cube_even/points.csv") is none
   })
 }
 
@@ -304,18 +402,20 @@ test "samples are placed in rows, and only their sheets change" with scenarios {
   })
 }
 
-test "a sample that isn't ready takes no room on a plate" with scenarios {
+// The puck and the odd box have stubs in midair.
+fn mixed_family() -> Text {
   shapes = [
     cylinder_json("puck", 40, 32),
     box_json("cube", 24, 24, 24),
     box_json("odd", 30, 30, 30),
     box_json("bar", 8, 16, 24),
   ]
-  source = steel_design(body_centered_json(8), shapes)
-    .replace(`"grid_mm": 1`, `"grid_mm": 0.5`)
-    .replace(`"t": [0.5]`, `"even": [0.8]`)
+  on_plate(fine_design(body_centered_json(8), shapes), "60, 50, 40", gap: "5")
+}
+
+test "a sample that isn't ready takes no room on a plate" with scenarios {
   with_tool(() => {
-    expect run_design(on_plate(source, "60, 50, 40", gap: "5")) == CommandResult {
+    expect run_design(mixed_family()) == CommandResult {
       exit_code: 1,
       stdout: """
         puck_even: NOT READY
@@ -327,6 +427,27 @@ test "a sample that isn't ready takes no room on a plate" with scenarios {
     }
 
     expect not written("out/odd_even/sheet.txt").contains("Placed on")
+  })
+}
+
+test "a sample that pruning makes ready is placed, with its shape's footprint" with scenarios {
+  with_tool(() => {
+    expect run_design(with_prune(mixed_family())) == CommandResult {
+      stdout: """
+        puck_even: READY on plate 1 at (0, 0) mm
+        cube_even: READY on plate 1 at (26.6, 0) mm
+        odd_even: READY on plate 1 at (0, 26.6) mm
+        bar_even: READY on plate 1 at (21.6, 26.6) mm
+
+        """,
+    }
+
+    _ = inspect(
+      read_file_bytes("out/plate-1/puck_even.stl") else panic("the file was written"),
+      written("out/puck_even/points.csv"),
+      written("out/puck_even/struts.csv"),
+      origin: vec3(0.8, 0.8, 0.0),
+    )
   })
 }
 
