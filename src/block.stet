@@ -37,6 +37,14 @@ pub fn Block.new(cell: Cell, shape: Shape, trim: Trim, limit: Slope, prune: Bool
       and result.struts_pruned == 0
   }
 
+  // With it, that part is pruned, and no point is left in midair.
+  claim if prune {
+    whole = Lattice.without_loose_fragments(tiling.tile(cell, shape, trim))
+    pruning.is_pruned_from(result.lattice.struts, whole.struts)
+      and result.struts_pruned == whole.struts.size - result.lattice.struts.size
+      and result.faults.midair_points.is_empty()
+  }
+
   // The rest is counted.
   claim result.lattice.struts.size + result.struts_pruned + result.loose_struts_removed
     == tiling.tile(cell, shape, trim).size
@@ -62,7 +70,13 @@ pub fn Block.new(cell: Cell, shape: Shape, trim: Trim, limit: Slope, prune: Bool
   connected = Lattice.without_loose_fragments(struts)
   connected_count = connected.struts.size
   lattice = if prune { pruning.prune(connected) } else { connected }
+  prove every strut in lattice.struts { struts.has(strut) }
+
   faults = support.find_faults(lattice, limit)
+  prove if faults.midair_points.first() is some(point) {
+    faults.midair_points.has(point) and not prune
+  }
+
   Block {
     shape,
     loose_struts_removed: struts.size - connected_count,

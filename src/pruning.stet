@@ -1,15 +1,57 @@
 // Leaves out the points that would begin in midair, and the struts that end at them.
+part proofs/pruning
+
 import ./grid { Point, Strut }
 import ./lattice { Lattice }
+import ./support { is_supported }
 
 // Taking one point's struts can leave the next in midair, so that one goes too, and so on upward.
 pub fn prune(take lattice: Lattice) -> Lattice {
-  held = find_held_points(lattice.struts)
-  kept = lattice.struts.filter(strut => stays(strut.low, held) and stays(strut.high, held))
+  claim is_pruned_from(result.struts, (old lattice).struts)
+
+  // No point is left in midair, and nothing is taken if none was.
+  claim every point in result.points { is_supported(point, result.struts) }
+  claim if stands_alone((old lattice).struts) { result == old lattice }
+
+  kept = find_sound_struts(lattice.struts)
   if kept.size == lattice.struts.size { return lattice }
 
   // None of these is loose, but they need their points, and an order that starts from the base.
-  Lattice.without_loose_fragments(Set.of(kept))
+  remaining = Set.of(kept)
+  pruned = Lattice.without_loose_fragments(remaining)
+  proof nothing_comes_loose(kept, lattice.struts, remaining, pruned)
+  pruned
+}
+
+// `kept` has just those of the struts that rest on what's kept.
+pub spec fn is_pruned_from(kept: [Strut], struts: [Strut]) -> Bool {
+  every strut: Strut {
+    kept.has(strut) == (struts.has(strut) and rests_on(strut, kept))
+  }
+}
+
+// A strut that rises holds up its own high end, but a level one needs both ends to be supported.
+spec fn rests_on(strut: Strut, struts: [Strut]) -> Bool {
+  is_supported(strut.low, struts)
+    and (strut.low.z < strut.high.z or is_supported(strut.high, struts))
+}
+
+// Printed by themselves, these struts would have no point in midair.
+spec fn stands_alone(struts: [Strut]) -> Bool {
+  every strut in struts {
+    is_supported(strut.low, struts) and is_supported(strut.high, struts)
+  }
+}
+
+fn find_sound_struts(struts: [Strut]) -> List<Strut> {
+  claim is_pruned_from(result, struts)
+  claim if stands_alone(struts) { result.size == struts.size }
+
+  held = find_held_points(struts)
+  kept = struts.filter(strut => stays(strut.low, held) and stays(strut.high, held))
+  prove every point: Point { is_supported(point, kept) == stays(point, held) }
+  proof no_sound_strut_is_pruned(struts, kept, struts)
+  kept
 }
 
 fn stays(point: Point, held: Set<Point>) -> Bool { point.is_on_base() or held.has(point) }
@@ -17,11 +59,23 @@ fn stays(point: Point, held: Set<Point>) -> Bool { point.is_on_base() or held.ha
 // Finds the points that a chain of rising struts reaches from the base. From the bottom up, one
 // pass is enough, since a point depends only on those below it.
 fn find_held_points(take struts: List<Strut>) -> Set<Point> {
+  claim every point: Point {
+    result.has(point) == any strut in old struts { holds(strut, point, result) }
+  }
+
   struts.sort_by_int(strut => strut.low.z)
   var held = Set<Point>()
-  for strut in struts {
+  for at, strut in struts {
+    invariant every point: Point {
+      held.has(point) == any done in struts[..at] { holds(done, point, held) }
+    }
+
     if strut.low.z < strut.high.z and stays(strut.low, held) { held.add(strut.high) }
   }
 
   held
+}
+
+spec fn holds(strut: Strut, point: Point, held: Set<Point>) -> Bool {
+  strut.high == point and strut.low.z < point.z and stays(strut.low, held)
 }
