@@ -49,6 +49,8 @@ fn find_sound_struts(struts: [Strut]) -> List<Strut> {
 
   held = find_held_points(struts)
   kept = struts.filter(strut => stays(strut.low, held) and stays(strut.high, held))
+
+  // The strut that holds a point is kept, so just the points that stay are supported.
   prove every point: Point { is_supported(point, kept) == stays(point, held) }
   proof no_sound_strut_is_pruned(struts, kept, struts)
   kept

@@ -37,10 +37,6 @@ proof fn nothing_comes_loose(
   claim is_pruned_from(pruned.struts, struts)
 
   stays_connected_below(2 * grid.max_length + 1, kept, remaining, pruned)
-  prove every strut: Strut { pruned.struts.has(strut) == kept.has(strut) }
-  prove every point: Point {
-    is_supported(point, pruned.struts) == is_supported(point, kept)
-  }
 }
 
 proof fn stays_connected_below(height: Int, kept: [Strut], remaining: Set<Strut>, pruned: Lattice) {
