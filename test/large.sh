@@ -1,6 +1,6 @@
 #!/bin/sh
-# Builds a sample far larger than a test piece, one at the largest numbers that a design allows, and
-# one at the limit on struts.
+# Builds samples far larger than a test piece, with and without pruning, one at the largest numbers
+# that a design allows, and one at the limit on struts.
 set -eu
 
 # Prints a body-centered design, given the grid step, the cell's side, the shape and the diameters.
@@ -21,6 +21,26 @@ design 0.5 4 '{"type": "box", "width": 160, "depth": 160, "height": 160}' '[0.6,
 [ "$(wc -l < many/s_t/struts.csv)" -eq $((8 * 40 * 40 * 40 + 1)) ]
 [ "$(wc -l < many/s_t/points.csv)" -eq $((41 * 41 * 41 + 40 * 40 * 40 + 1)) ]
 [ -f many/s_t/layer-40.svg ]
+
+# One more step of width gives each cell on that side four stubs, and two of them hang.
+sed 's/"width": 160/"width": 161/; s/"grid_mm"/"prune": true, &/' many.json > stubs.json
+"$PROGRAM" stubs.json stubs
+[ "$(wc -l < stubs/s_t/struts.csv)" -eq $((8 * 40 * 40 * 40 + 2 * 40 * 40 + 1)) ]
+grep -q 'Struts pruned  *3,200$' stubs/s_t/sheet.txt
+
+# Each of 250,000 rows stands on a hook that hangs from the one below, so only the first post
+# is left.
+cat > tower.json <<END
+{"grid_mm": 1, "material": {"name": "316L", "density_g_cm3": 8}, "min_angle_degrees": 35,
+ "cell": {"size": [4, 4, 4], "struts": [["foot", "head"], ["head", "hook"], ["hook", "next"]],
+  "points": {"foot": [0, 0, 0], "head": [0, 0, 3], "hook": [1, 0, 2], "next": [0, 0, 4]}},
+ "shapes": {"s": {"type": "box", "width": 3, "depth": 3, "height": 1000000}},
+ "thickness_mm": {"t": [0.5]}, "prune": true, "layer_height": 1000000}
+END
+code=0
+"$PROGRAM" tower.json tower || code=$?
+[ "$code" = 1 ]
+grep -q 'Struts pruned  *749,999$' tower/s_t/sheet.txt
 
 # The diagonals start outside the cone, so what's left of them doesn't reach the base.
 cone='{"type": "cone", "bottom_diameter": 1000000, "top_diameter": 0, "height": 1000000}'

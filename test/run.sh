@@ -37,6 +37,12 @@ diff expected out
 # The round shapes only fail because of the stubs that cutting leaves.
 sed 's/"cut"/"drop"/' "$examples/body-centered.json" > dropped.json
 expect_exit 0 "$PROGRAM" dropped.json dropped
+sed 's/"cut"/"cut", "prune": true/' "$examples/body-centered.json" > pruned.json
+expect_exit 0 "$PROGRAM" pruned.json pruned
+
+# The cube has no stubs, so pruning only adds a row to its sheet.
+diff -r -x sheet.txt family/cube_taper pruned/cube_taper
+grep -v '^Struts pruned  *0$' pruned/cube_taper/sheet.txt | diff family/cube_taper/sheet.txt -
 
 # An empty folder will do, but one that holds a family is left just as it was.
 mkdir empty
