@@ -12,7 +12,7 @@ Build it with `stet release -o out/lattice`, and run it on a design and a new or
     funnel_even: NOT READY
     funnel_taper: NOT READY
 
-The round shapes fail because cutting leaves stubs that begin in midair. Change `"trim"` to `"drop"`, and they're ready too.
+The round shapes fail because cutting leaves stubs that begin in midair. Add `"prune": true` to [leave those out](#pruning), and they're ready too. Changing `"trim"` to `"drop"` also works here, but takes sound struts as well.
 
 It exits with 0 if every sample is ready, 1 if some aren't, 2 if the command or the design is wrong, and 3 if the folder can't be written. Any other code means that it crashed, ran out of memory or couldn't print. The folder appears whole or not at all, and nothing is ever overwritten.
 
@@ -43,6 +43,7 @@ Sizes and positions are whole grid steps, up to 1,000,000. The base is at z = 0.
 | `shapes` | A `box` has `width`, `depth` and `height`. A `cylinder` has `diameter` and `height`. A `cone` has `bottom_diameter`, `top_diameter` (which may be 0) and `height`. |
 | `thickness_mm` | Strut diameters, from 0.001 to 1000, at evenly spaced heights from bottom to top. One is uniform, two make a taper, and three can make a waist, if there are points halfway up. |
 | `trim` | Optional. A strut that crosses the boundary is `cut` back to its last grid point inside (the default), or left out with `drop`. |
+| `prune` | Optional, `true` or `false` (the default). See [Pruning](#pruning). |
 | `layer_height` | Optional. How many grid steps each drawing covers. The default is the cell's height. |
 | `plate` | Optional. See [Build plates](#build-plates). |
 
@@ -65,9 +66,21 @@ Each sample gets a folder named SHAPE_THICKNESS, whether it's ready or not.
 
 A sample is ready if it has a strut, isn't short, none of its struts is too flat, and each point above the base has a strut coming up to it from a lower point.
 
-A sample that has a strut is *short* if none of its points is above the base, or if removing loose fragments lowered its highest point by the cell's height or more. Its sheet then says where the lattice stops. What's lost to trimming, such as the tip of a cone, doesn't count, and nor does lost width. So a ready sample needn't fill its shape: check the sheet's size as built.
+A sample that has a strut is *short* if none of its points is above the base, or if removing loose fragments, along with any pruning, lowered its highest point by the cell's height or more. Its sheet then says where the lattice stops. What's lost to trimming, such as the tip of a cone, doesn't count, and nor does lost width. So a ready sample needn't fill its shape: check the sheet's size as built.
 
 A million struts take about 5 seconds and 400 MB, and both grow in proportion. The limit counts struts before they're split where they meet, so a body-centered box at the limit has 10 million, and takes about half a minute and 2.6 GB. Cutting is slower on a very fine grid: a 250 mm cone of 10 mm cells takes about 14 seconds on a grid of 0.001 mm.
+
+## Pruning
+
+    "prune": true
+
+Each point that would begin in midair is left out, with every strut that ends at it. If that leaves another point in midair, it goes too, until there are none. This comes after trimming, by `cut` or `drop`, and after loose fragments are removed. It takes nothing from a sample that has no point in midair, and never moves, shortens, merges or adds a strut.
+
+All of a sample's files describe what's left, and its sheet gains a row, `Struts pruned`. On a plate, it still has the footprint of its shape.
+
+A pruned sample can still be NOT READY. A strut that's too flat isn't pruned for that. And if the upper rows stood only on points in midair, pruning takes them all, which can leave the sample short.
+
+A body-centered box at the limit takes about 40% longer if it has stubs to prune, and 3.8 GB.
 
 ## Build plates
 
@@ -100,7 +113,8 @@ These are proved of the lattice that's built for each sample, for any design tha
 
 - No point or strut is listed twice, and the points are exactly the ends of the struts. No two struts overlap along any part of their center lines, and two that pass through the same grid point both end there. That a strut is split only where another meets it is only tested.
 - Splitting the cell's struts loses none of their length and adds nothing. Tiling gives exactly the repeated pattern, trimmed as the design asks: `cut` keeps all of a strut's grid points that are inside, if there are at least two, and `drop` keeps just the struts whose ends are both inside.
-- The lattice has every one of those struts that connects to the base through shared points, and no others. Struts that cross between grid points share none. The count of loose struts is the number that were left out.
+- Before any pruning, the lattice has every one of those struts that connects to the base through shared points, and no others. Struts that cross between grid points share none. The count of loose struts is the number that were left out.
+- Pruning leaves no point in midair, and only takes struts away. It keeps every part of the lattice that has no point in midair by itself, so it takes nothing from a sample that has none. What's left connects to the base, and the count of pruned struts is the number that it took. Without `prune`, nothing is pruned.
 - Both ends of every strut are inside the shape. Which points are inside is proved for a box, a cylinder, and the bottom and top of a cone. A cone's sloping side is only tested.
 - The points in midair are all found, and a sample that has one is never ready. It's ready, and its status is the word READY, exactly when it has a strut, isn't short, and has no point in midair and no strut that's judged too flat.
 - A short sample is never ready, and no other sample is judged short. That its sheet says why is only tested.
@@ -119,7 +133,7 @@ These are proved of a whole run:
 
 The proofs stop before the text. The rest of reading the design, the weight, and all that's printed or written are only tested, including where the status appears:
 
-- A separate plain model is compared with generated families of up to three shapes in two thicknesses, with cells of up to 4 steps a side and shapes of up to 6. That covers the exit code, the lines that are printed, every column of both CSV files, and the sheet's verdict, reasons, cell size, size as built, diameters, counts and lists of faults. For each drawing, it covers the heading and how many struts and faults are shown.
+- A separate plain model is compared with generated families of up to three shapes in two thicknesses, with cells of up to 4 steps a side and shapes of up to 6, with and without pruning. That covers the exit code, the lines that are printed, every column of both CSV files, and the sheet's verdict, reasons, cell size, size as built, diameters, counts and lists of faults. For each drawing, it covers the heading and how many struts and faults are shown.
 - In those families, a sheet's weight has to be its volume times the density, and the volume no more than that of all its rods. The volume itself is compared with known formulas for a few designs, and with a rough, separate measurement for generated ones.
 - Positions are compared with a plain model of placing. For generated families on plates, the status lines, sheets, maps' keys and STL files are read back. Each strut and point in the CSV files has to have a solid of the right size in the right place, which is closed, faces outward and stays over its footprint.
 - A map's label is tested to be legible and inside its footprint, for generated names and sizes. Where things are on a map is tested on examples.
