@@ -114,24 +114,25 @@ These are proved of the lattice that's built for each sample, for any design tha
 - No point or strut is listed twice, and the points are exactly the ends of the struts. No two struts overlap along any part of their center lines, and two that pass through the same grid point both end there. That a strut is split only where another meets it is only tested.
 - Splitting the cell's struts loses none of their length and adds nothing. Tiling gives exactly the repeated pattern, trimmed as the design asks: `cut` keeps all of a strut's grid points that are inside, if there are at least two, and `drop` keeps just the struts whose ends are both inside.
 - Before any pruning, the lattice has every one of those struts that connects to the base through shared points, and no others. Struts that cross between grid points share none. The count of loose struts is the number that were left out.
-- Pruning leaves no point in midair, and only takes struts away. It keeps every part of the lattice that has no point in midair by itself, so it takes nothing from a sample that has none. What's left connects to the base, and the count of pruned struts is the number that it took. Without `prune`, nothing is pruned.
+- Pruning leaves no point in midair, and only takes struts away. If a group of struts would have no point in midair when printed alone, pruning keeps them all. So it takes nothing from a sample that has no such point. What's left connects to the base, and the count of pruned struts is the number that it took. Without `prune`, nothing is pruned.
 - Both ends of every strut are inside the shape. Which points are inside is proved for a box, a cylinder, and the bottom and top of a cone. A cone's sloping side is only tested.
 - The points in midair are all found, and a sample that has one is never ready. It's ready, and its status is the word READY, exactly when it has a strut, isn't short, and has no point in midair and no strut that's judged too flat.
 - A short sample is never ready, and no other sample is judged short. That its sheet says why is only tested.
-- An upright strut is never judged too flat, and a level one above the base always is, unless the limit is level too. The angles in between, and converting the limit from degrees, are only tested.
-- The diameter is the first one given at the base, the last one at the top, and never outside the range given. Its value in between is only tested.
+- An upright strut is never judged too flat, and a level one above the base always is, unless the limit is level too. How a sloping strut is judged is only tested, and so is converting the limit from degrees.
+- The diameter is the first one given at the base, the last one at the top of the shape, and never outside the range given. Its value in between is only tested. A lattice that's trimmed or pruned to below its shape's top stops partway through its taper.
 
 These are proved of a whole run:
 
 - Each sample is built from the shape and the thickness that its name says, with the design's other settings. That no sample is skipped is only tested.
-- A design with a shape that counts as more than 5,000,000 struts, or 500,000 with a plate, is refused before its cell or any sample is built, and before anything is written. That check refuses no other design. Working out the count, and which shape the message names, are only tested.
-- So is a design with a sample that doesn't fit its plate, and that check refuses no other design. Which sample the message names is only tested.
-- With a plate, each ready sample that's written gets one place and one STL file, and no other sample gets either.
-- Every footprint is within the plate, and placing keeps each at least the gap from the others that it has put on that plate. Each point of a placed sample is at least its own diameter from the edges of its footprint and from the plate's top. That rods and balls stay within that room is only tested, and so are the order of rows and that a run keeps one layout for all of its samples.
+- A design with a shape that counts as more than 5,000,000 struts, or 500,000 with a plate, is refused before its cell or any sample is built, and before anything is written. That check refuses no other design. Working out the count is only tested.
+- A design with a sample that doesn't fit its plate is refused just as early, and that check refuses no other design. For both checks, the box around a shape is proved to hold the shape. That it's no larger than it needs to be is only tested.
+- With a plate, each ready sample that's written gets one place and one STL file, and no other sample gets either. What's in that file, and which plate's folder it goes in, are only tested.
+- Every footprint is within the plate. Each point of a placed sample is at least its own diameter from the edges of its footprint and from the plate's top. That the rods and balls around those points stay inside too is only tested.
+- Each footprint is at least the gap from every other that's been recorded on its plate. That a run keeps this record from one sample to the next is only tested, and so is the order of rows.
 - It never exits with 0 after writing a sample that isn't ready. When it gives each of the other codes is only tested.
 - It changes the disk only by one call to Stet's library, to save a folder, and never lets that call replace a folder that's in use. That the folder then appears whole or not at all is the library's job. It's tested here against kills, power cuts, disk faults and a second run at the same time.
 
-The proofs stop before the text. The rest of reading the design, the weight, and all that's printed or written are only tested, including where the status appears:
+Nothing is proved of what the files or the printed lines say, including where READY appears. Nor is the weight proved, or reading the design, apart from the two refusals above. Those are tested like this:
 
 - A separate plain model is compared with generated families of up to three shapes in two thicknesses, with cells of up to 4 steps a side and shapes of up to 6, with and without pruning. That covers the exit code, the lines that are printed, every column of both CSV files, and the sheet's verdict, reasons, cell size, size as built, diameters, counts and lists of faults. For each drawing, it covers the heading and how many struts and faults are shown.
 - In those families, a sheet's weight has to be its volume times the density, and the volume no more than that of all its rods. The volume itself is compared with known formulas for a few designs, and with a rough, separate measurement for generated ones.
