@@ -32,3 +32,42 @@ Three gaps that the owner has already accepted behave as described: a waist betw
 - About 60 odd designs: repeated names, wrong types, numbers and plates at their edges, control characters, very long names, a byte order mark, and files that were empty, cut short or doubled.
 - Output folders that were links, in use, inside another family or filled during the run, as well as a kill and a rerun, and two runs at once. Nothing was lost or mixed.
 - A pruned cylinder at the limit (19 seconds, 2.8 GB), one step over it, and at the plate's limit (3 seconds). Also 3,000 samples in a family (28 seconds), 1,334 layers, and 58,000 long pins. Times are for a release build.
+
+## 2027-01-07, a second review, at 3562581
+
+**One small bug was found.** The inputs are changes to examples/body-centered.json, with just its `even` thickness.
+
+### Bug: a tall cell's weight is off by over 1%, where NOTES.md says about 0.2%
+
+    "cell": {"size": [4, 4, 100],
+      "points": {"a": [0, 0, 0], "b": [4, 0, 0], "c": [4, 4, 0], "d": [0, 4, 0],
+                 "e": [0, 0, 100], "f": [4, 0, 100], "g": [4, 4, 100], "h": [0, 4, 100]},
+      "struts": [["a", "g"], ["b", "h"], ["c", "e"], ["d", "f"], ["a", "e"]]},
+    "shapes": {"block": {"type": "box", "width": 88, "depth": 88, "height": 100}}
+
+- **The right answer** is within about 0.2% of 26,697 mm3, or 118.27 g. That's the volume of the rods in its CSV files, above the base and with overlaps counted once, measured separately with a standard error of 0.03%. NOTES.md allows more only "where thousands of struts crowd together". Here at most 8 meet anywhere, and the block is 72% air.
+- **The sheet says** 26980.03 mm3, which is 1.06% too much, with no warning.
+- With 2 for each 4 in that cell, a box of 100 each way and struts of 0.4 mm, it says 54842.11 mm3. Two different measurements give 54,134 and 54,110, so that's 1.3% too much.
+
+The error goes either way, so it can show a difference within a family that isn't there: with 96 for each 88, the first block is 0.97% too light. It passed 0.6% only for cells at least 20 times as high as they're wide. Cubic cells were all within 0.35%.
+
+### For the owner to decide
+
+1. **Should a mistake in a shape or a thickness say which one it's in?** A `width` of 32.5 gives `"shapes.*.width": must be a whole number`, and a diameter of 0.6004 gives `"thickness_mm.*[0]"`. There's no name or line, so a large family has to be searched by hand.
+2. **Should a run always say when its status lines were lost?** With `> /dev/full`, a family that's all ready says so, and exits with 101. The example, which isn't all ready, exits with 1 and says nothing. The verdicts are still on the sheets.
+3. **Should an empty output folder keep its sharing?** One with mode 2775 and a team's group is replaced by one with mode 755 and the user's own group, under a umask of 022. So the team can no longer write there. A private folder stays private.
+4. **Should there be a limit on drawings?** A 50 mm cube of 2 mm cells, on a grid of 0.001 mm, is at under 2% of the limit on struts, and writes 16 MB with the default layers. Leaving the example's `layer_height` of 4 makes that 12,500 drawings, 2.9 GB of files and 3.1 GB of memory.
+
+### What was tried
+
+This review looked where the first didn't.
+
+- 1,200 random designs of three shapes each, with cells of up to 400,000 steps a side, up to five diameters and odd layer heights. Every line's ends, width and color and every ring's center, in 11,079 drawings, agreed with the CSV files. The angles, flat struts and diameters were right too.
+- Each of the 43,623 solids in their 1,541 STL files was closed, and had the place and size of its strut or point.
+- 600 of those designs had no `prune`, or false. They gave the same lines, exit codes and files, byte for byte, as a build of 666279a, from before pruning.
+- About 120 volumes, with tapers, bulges, struts thick enough to fill the block, a pruned cone, and tall, flat and irregular cells.
+- Numbers with exponents, extra decimals or quotes, nulls, lists of the wrong length, and a material's name that imitates a verdict.
+- A design from a pipe. Folders with trailing slashes, `..`, linked parents and names that aren't UTF-8. A user's own folder, file or link named .partial-tree-of-FOLDER, none of which was harmed. Low limits on file size and open files, and closed output.
+- 40,000 layers, 1,200 plates, 40,000 diameters, a cell of 180,000 struts, a rod 1,000,000 steps high, a too-flat octet box near the limit, and sizes given in the wrong unit. None took over 15 seconds with `stet build`.
+
+The drawings were checked as numbers, and not looked at in a viewer.
