@@ -119,3 +119,13 @@ pub fn body_centered_json(side: Int) -> Text {
     """
   cell.replace("N", "{side}")
 }
+
+// The example's cell, in any size: four diagonals, and a post at one corner.
+pub fn posted_json(width: Int, depth: Int, height: Int) -> Text {
+  cell = """
+    \{"size": [W, D, H], "struts": [["a", "g"], ["b", "h"], ["c", "e"], ["d", "f"], ["a", "e"]],
+    "points": \{"a": [0, 0, 0], "b": [W, 0, 0], "c": [W, D, 0], "d": [0, D, 0],
+    "e": [0, 0, H], "f": [W, 0, H], "g": [W, D, H], "h": [0, D, H]}}
+    """
+  cell.replace("W", "{width}").replace("D", "{depth}").replace("H", "{height}")
+}

@@ -6,7 +6,7 @@ import server/scenarios {
 import vectors { vec3 }
 import ./helpers {
   body_centered_json, box_json, cylinder_json, diamond_json, hut_design, octet_json, on_plate,
-  one_strut_json, steel_design, with_prune,
+  one_strut_json, posted_json, steel_design, with_prune,
 }
 import ./inspection { inspect }
 import ./model { Case, Expected, Family, printable, thousandths }
@@ -247,6 +247,60 @@ test "a sample that pruning lowers by a whole cell is short" with scenarios {
       "seven_t: NOT READY\n- The lattice stops at 3 mm of the 7 mm asked for.\n\n"
     )
     expect sheet.contains("Loose struts removed  0\nStruts pruned         4\n")
+  })
+}
+
+test "a funnel that's mostly pruned away isn't ready or placed, but is written" with scenarios {
+  funnel: Text =
+    `"funnel": {"type": "cone", "bottom_diameter": 8, "top_diameter": 160, "height": 24}`
+  source = fine_design(posted_json(8, 8, 8), [funnel, cylinder_json("puck", 48, 24)])
+  with_tool(() => {
+    expect run_design(on_plate(with_prune(source), "250, 250, 300", gap: "5")) == CommandResult {
+      exit_code: 1,
+      stdout: "funnel_even: NOT READY\npuck_even: READY on plate 1 at (0, 0) mm\n",
+    }
+
+    expect written("out/funnel_even/sheet.txt")
+      .starts_with("funnel_even: NOT READY\n- Pruning took 2,848 of the 3,247 struts.\n\n")
+    expect model.rows(written("out/funnel_even/struts.csv")).size == 399
+    expect plate_files().join(" ") == "plate-1/map.svg plate-1/puck_even.stl"
+  })
+}
+
+// The slab is one cell high, so it hasn't a cell's height to lose, and isn't short.
+test "a slab that's pruned down to pegs isn't ready" with scenarios {
+  reentrant = """
+    \{"size": [8, 8, 12],
+    "points": \{"a": [0, 0, 0], "b": [0, 0, 4], "c": [8, 0, 4], "d": [4, 0, 2],
+    "e": [4, 0, 10], "f": [0, 0, 8], "g": [8, 0, 8], "h": [0, 0, 12]},
+    "struts": [["a", "b"], ["b", "d"], ["c", "d"], ["d", "e"], ["e", "f"], ["e", "g"], ["g", "h"]]}
+    """
+  source = fine_design(reentrant, [box_json("slab", 32, 32, 12)]).replace(": 35", ": 25")
+  with_tool(() => {
+    expect run_design(on_plate(with_prune(source), "250, 250, 300", gap: "5"))
+      == CommandResult { exit_code: 1, stdout: "slab_even: NOT READY\n" }
+    expect written("out/slab_even/sheet.txt")
+      .starts_with("slab_even: NOT READY\n- Pruning took 120 of the 145 struts.\n\n")
+  })
+}
+
+// A post in two pieces has three level pegs, and a loose strut beside it. The narrower box trims
+// one peg off.
+test "pruning may take exactly half, not counting what's trimmed or loose" with scenarios {
+  pegged = """
+    \{"size": [4, 4, 4],
+    "points": \{"foot": [1, 1, 0], "head": [1, 1, 4], "root": [1, 1, 2], "west": [0, 1, 2],
+    "south": [1, 0, 2], "east": [3, 1, 2], "low": [0, 0, 1], "high": [0, 0, 3]},
+    "struts": [["foot", "head"], ["root", "west"], ["root", "south"], ["root", "east"],
+    ["low", "high"]]}
+    """
+  shapes = [box_json("half", 1, 1, 4), box_json("more", 3, 1, 4)]
+  with_tool(() => {
+    expect run_design(with_prune(fine_design(pegged, shapes)))
+      == CommandResult { exit_code: 1, stdout: "half_even: READY\nmore_even: NOT READY\n" }
+    expect written("out/half_even/sheet.txt").starts_with("half_even: READY\n\n")
+    expect written("out/more_even/sheet.txt")
+      .starts_with("more_even: NOT READY\n- Pruning took 3 of the 5 struts.\n\n")
   })
 }
 
