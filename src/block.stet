@@ -58,6 +58,12 @@ pub fn Block.new(cell: Cell, shape: Shape, trim: Trim, limit: Slope, prune: Bool
     }
   }
 
+  // A ready block has at least half of the struts that connected to the base.
+  claim if result.is_ready() {
+    whole = Lattice.without_loose_fragments(tiling.tile(cell, shape, trim))
+    2 * result.lattice.struts.size >= whole.struts.size
+  }
+
   // Nothing else is short: a block with no strut isn't, and nor is one that reaches that high.
   claim if result.short_at is some(top) {
     (any point in result.lattice.points { point.z == top })

@@ -283,8 +283,14 @@ fn Expected.is_short(self) -> Bool {
   not @bars.is_empty() and (@spots.all(spot => spot.2 == 0) or lowered_by >= @case.settings.cell.2)
 }
 
+fn Expected.is_remnant(self) -> Bool { @pruned_count > @bars.size }
+
 pub fn Expected.is_ready(self) -> Bool {
-  not @bars.is_empty() and @midair.is_empty() and @flat.is_empty() and not @is_short()
+  not @bars.is_empty()
+    and @midair.is_empty()
+    and @flat.is_empty()
+    and not @is_short()
+    and not @is_remnant()
 }
 
 // The lines that follow the verdict on the sheet.
@@ -302,6 +308,11 @@ fn Expected.reasons(self) -> List<Text> {
 
   if @is_short() {
     reasons.push("- The lattice stops at {built} mm of the {asked} mm asked for.")
+  }
+
+  if @is_remnant() {
+    (taken, all) = (@pruned_count.with_commas(), (@pruned_count + @bars.size).with_commas())
+    reasons.push("- Pruning took {taken} of the {all} struts.")
   }
 
   reasons
