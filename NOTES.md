@@ -2,7 +2,7 @@
 
 ## Open questions
 
-- **Is a sample short if it's pruning that lowers its top by a cell or more?** The ticket doesn't say, and *short* was defined by loose fragments alone. Here it is, since pruning can take all but the bottom row, and a stump that's READY wastes a print. The pruned sample's top is compared with the top after trimming.
+None.
 
 ## Rules that must always hold
 
@@ -18,6 +18,7 @@
 10. All metal is within the plate's size, and no two samples are closer than the gap.
 11. Pruning leaves no point in midair, and takes only the struts that end at such points. So it takes nothing from a sample that has none. It never moves, shortens, merges or adds a strut.
 12. Without `prune`, or with false, nothing is pruned and no file mentions pruning.
+13. A sample that loses more struts to pruning than it keeps is never marked ready or placed, and its sheet says why.
 
 ## Other rules
 

@@ -64,7 +64,7 @@ Each sample gets a folder named SHAPE_THICKNESS, whether it's ready or not.
 | layer-N.svg | Each layer from above, numbered from the bottom. Struts that are too flat are red, and points in midair are ringed. |
 | sheet.txt | Ready or not and why, the size and diameters as asked for and as built, estimated weight, and every point in midair and strut that's too flat. |
 
-A sample is ready if it has a strut, isn't short, none of its struts is too flat, and each point above the base has a strut coming up to it from a lower point.
+A sample is ready if it has a strut, isn't short or a [remnant](#pruning), none of its struts is too flat, and each point above the base has a strut coming up to it from a lower point.
 
 A sample that has a strut is *short* if none of its points is above the base, or if removing loose fragments, along with any pruning, lowered its highest point by the cell's height or more. Its sheet then says where the lattice stops. What's lost to trimming, such as the tip of a cone, doesn't count, and nor does lost width. So a ready sample needn't fill its shape: check the sheet's size as built.
 
@@ -78,7 +78,9 @@ Each point that would begin in midair is left out, with every strut that ends at
 
 All of a sample's files describe what's left, and its sheet gains a row, `Struts pruned`. On a plate, it still has the footprint of its shape.
 
-A pruned sample can still be NOT READY. A strut that's too flat isn't pruned for that. And if the upper rows stood only on points in midair, pruning takes them all, which can leave the sample short.
+A sample is a *remnant*, and NOT READY, if pruning takes more struts than it leaves. Exactly half is allowed, and struts that were trimmed or loose count on neither side. Its sheet's last reason is then a line such as `Pruning took 2,848 of the 3,247 struts.` **A sample that loses less can still be narrow or low, and READY,** so check its size as built.
+
+A pruned sample can be NOT READY for other reasons too. A strut that's too flat isn't pruned for that. And if the upper rows stood only on points in midair, pruning takes them all, which can leave the sample short.
 
 A body-centered box at the limit takes about 40% longer if it has stubs to prune, and 3.8 GB.
 
@@ -116,8 +118,9 @@ These are proved of the lattice that's built for each sample, for any design tha
 - Before any pruning, the lattice has every one of those struts that connects to the base through shared points, and no others. Struts that cross between grid points share none. The count of loose struts is the number that were left out.
 - Pruning leaves no point in midair, and only takes struts away. If a group of struts would have no point in midair when printed alone, pruning keeps them all. So it takes nothing from a sample that has no such point. What's left connects to the base, and the count of pruned struts is the number that it took. Without `prune`, nothing is pruned.
 - Both ends of every strut are inside the shape. Which points are inside is proved for a box, a cylinder, and the bottom and top of a cone. A cone's sloping side is only tested.
-- The points in midair are all found, and a sample that has one is never ready. It's ready, and its status is the word READY, exactly when it has a strut, isn't short, and has no point in midair and no strut that's judged too flat.
+- The points in midair are all found, and a sample that has one is never ready. It's ready, and its status is the word READY, exactly when it has a strut, isn't short or a remnant, and has no point in midair and no strut that's judged too flat.
 - A short sample is never ready, and no other sample is judged short. That its sheet says why is only tested.
+- A sample that loses more struts to pruning than it keeps is never ready. That its sheet says why is only tested.
 - An upright strut is never judged too flat, and a level one above the base always is, unless the limit is level too. How a sloping strut is judged is only tested, and so is converting the limit from degrees.
 - The diameter is the first one given at the base, the last one at the top of the shape, and never outside the range given. Its value in between is only tested. A lattice that's trimmed or pruned to below its shape's top stops partway through its taper.
 

@@ -101,6 +101,9 @@ fn top_if_short(lattice: Lattice, trimmed: Set<Strut>, cell_height: Length) -> I
   if top == 0 or trimmed.any(strut => strut.high.z - top >= cell_height) { top } else { none }
 }
 
+// Pruning took more struts than it left.
+pub fn Block.is_remnant(self) -> Bool { @struts_pruned > @lattice.struts.size }
+
 pub fn Block.is_ready(self) -> Bool {
   // Nothing in a ready block begins in midair.
   claim if result {
@@ -110,10 +113,11 @@ pub fn Block.is_ready(self) -> Bool {
     }
   }
 
-  // A block is ready exactly when it has a strut, isn't short, and can all be printed.
+  // A block is ready exactly when it has a strut, isn't short or a remnant, and can all be printed.
   claim result
     == (@lattice.struts.size > 0
       and @short_at is none
+      and @struts_pruned <= @lattice.struts.size
       and (every point in @lattice.points { support.is_supported(point, @lattice.struts) })
       and (every strut in @lattice.struts { not support.is_too_flat(strut, @limit) }))
 
@@ -129,6 +133,7 @@ pub fn Block.is_ready(self) -> Bool {
 
   not @lattice.struts.is_empty()
     and @short_at is none
+    and not @is_remnant()
     and @faults.midair_points.is_empty()
     and @faults.flat_struts.is_empty()
 }

@@ -232,7 +232,7 @@ test "a text for prune writes nothing" with scenarios {
 }
 
 // Each row stands on a hook that hangs from the post below, so pruning leaves only the first post.
-// That's 3 steps high, so the top drops by 3 or 4.
+// That's 3 steps high, so the top drops by 3 or 4. Both are remnants, but only the second is short.
 test "a sample that pruning lowers by a whole cell is short" with scenarios {
   hooked = """
     \{"size": [4, 4, 4], "struts": [["foot", "head"], ["head", "hook"], ["hook", "next"]],
@@ -241,11 +241,17 @@ test "a sample that pruning lowers by a whole cell is short" with scenarios {
   shapes = [box_json("six", 3, 3, 6), box_json("seven", 3, 3, 7)]
   with_tool(() => {
     expect run_design(with_prune(steel_design(hooked, shapes)))
-      == CommandResult { exit_code: 1, stdout: "six_t: READY\nseven_t: NOT READY\n" }
+      == CommandResult { exit_code: 1, stdout: "six_t: NOT READY\nseven_t: NOT READY\n" }
+    expect written("out/six_t/sheet.txt")
+      .starts_with("six_t: NOT READY\n- Pruning took 3 of the 4 struts.\n\n")
     sheet = written("out/seven_t/sheet.txt")
-    expect sheet.starts_with(
-      "seven_t: NOT READY\n- The lattice stops at 3 mm of the 7 mm asked for.\n\n"
-    )
+    expect sheet.starts_with("""
+      seven_t: NOT READY
+      - The lattice stops at 3 mm of the 7 mm asked for.
+      - Pruning took 4 of the 5 struts.
+
+
+      """)
     expect sheet.contains("Loose struts removed  0\nStruts pruned         4\n")
   })
 }

@@ -33,6 +33,11 @@ fn reasons_not_ready(sample: Sample) -> List<Text> {
     reasons.push("The lattice stops at {built} of the {asked_for} asked for.")
   }
 
+  if block.is_remnant() {
+    (taken, total) = (block.struts_pruned, block.struts_pruned + block.lattice.struts.size)
+    reasons.push("Pruning took {taken.with_commas()} of the {total.with_commas()} struts.")
+  }
+
   reasons
 }
 

@@ -41,6 +41,7 @@ code=0
 "$PROGRAM" tower.json tower || code=$?
 [ "$code" = 1 ]
 grep -q 'Struts pruned  *749,999$' tower/s_t/sheet.txt
+grep -qx -- '- Pruning took 749,999 of the 750,000 struts.' tower/s_t/sheet.txt
 
 # The diagonals start outside the cone, so what's left of them doesn't reach the base.
 cone='{"type": "cone", "bottom_diameter": 1000000, "top_diameter": 0, "height": 1000000}'
