@@ -1,12 +1,14 @@
 import ./block { Block }
 import ./cell { Cell }
 import ./design
-import ./helpers { body_centered_cell, box, cube_cell, hut_design, strut }
+import ./helpers {
+  body_centered_cell, box, box_json, cube_cell, hut_design, posted_json, steel_design, strut,
+}
 import ./model { Expected, Family, Settings, Solid }
 import ./sample { for_each_sample }
 import ./shape { Shape }
 import ./support { Slope }
-import ./thickness { Profile }
+import ./thickness { Millimeters, Profile }
 
 // The hut's design has a grid of 0.5 mm, and steel of 8 g/cm3.
 fn weigh(cell: Cell, shape: Shape, profile: Profile) -> Estimate {
@@ -60,6 +62,19 @@ test "a block that's packed solid weighs no more than the solid" {
   // The struts are 0.5 mm thick, so they stick out of the 5 mm cube by up to 0.25 mm.
   volume = weigh(body_centered_cell(1), box(10, 10, 10), [0.5]).volume_mm3
   expect 5.0 * 5.0 * 5.0 <= volume <= 5.5 * 5.5 * 5.25
+}
+
+fn posted_cell(width: Int, depth: Int, height: Int) -> Cell {
+  design.parse(steel_design(posted_json(width, depth, height), [box_json("s", 1, 1, 1)])).cell
+}
+
+// These volumes were measured separately, from the CSV files.
+test "a block of tall cells is weighed to within 0.4%" {
+  (side, across, diameter, measured) =
+    each((4, 88, 600, 26_695.0), (4, 96, 600, 31_700.0), (2, 100, 400, 54_110.0))
+  found =
+    weigh(posted_cell(side, side, 100), box(across, across, 100), [Millimeters.units(diameter)])
+  expect is_near(found.volume_mm3, measured, 0.004)
 }
 
 test "an empty sample weighs nothing" {
