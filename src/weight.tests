@@ -6,7 +6,7 @@ import ./helpers {
 }
 import ./model { Expected, Family, Settings, Solid }
 import ./sample { for_each_sample }
-import ./shape { Shape }
+import ./shape { Cuboid, Shape }
 import ./support { Slope }
 import ./thickness { Millimeters, Profile }
 
@@ -75,6 +75,50 @@ test "a block of tall cells is weighed to within 0.4%" {
   found =
     weigh(posted_cell(side, side, 100), box(across, across, 100), [Millimeters.units(diameter)])
   expect is_near(found.volume_mm3, measured, 0.004)
+}
+
+// These were measured in the same way. The last two blocks are packed nearly solid.
+test "a block of cells of other proportions is weighed to within 0.4%" {
+  ((width, depth, height), shape, diameter, measured) = each(
+    ((100, 100, 2), box(200, 200, 100), 600, 11_983.0),
+    ((100, 2, 2), box(100, 60, 60), 600, 29_383.0),
+    ((100, 2, 100), box(200, 100, 200), 2000, 83_351.0),
+    ((1, 1, 100), box(50, 50, 100), 600, 32_492.0),
+    ((2, 2, 1000), box(100, 100, 1000), 6000, 1_562_800.0),
+  )
+  found = weigh(posted_cell(width, depth, height), shape, [Millimeters.units(diameter)])
+  expect is_near(found.volume_mm3, measured, 0.004)
+}
+
+// The area that's covered by a grid of discs, which may overlap, added up in thin strips. Across a
+// strip, the nearest column's discs cover all that any other's do.
+fn area_of_discs(columns: Int, rows: Int, pitch: (F64, F64), radius: F64) -> F64 {
+  strips = 2000
+  width = radius / F64(strips)
+  var area = 0.0
+  for strip in 0..strips {
+    from_column = (F64(strip) + 0.5) * width
+    chord = 2.0 * (radius * radius - from_column * from_column).sqrt()
+    covered = chord + F64(rows - 1) * min(chord, pitch.1)
+    repeats = if from_column < pitch.0 / 2.0 { 2 * columns } else { 2 }
+    area += F64(repeats) * covered * width
+  }
+
+  area
+}
+
+// Each seed is a different forest. Generated numbers would lean toward small, sparse ones.
+test "posts of any height, spacing and thickness are weighed to within 0.4%" (seed: u32) {
+  var rng = random.new(seed)
+  (width, depth, height) = (2.pow(rng.below(5)), 2.pow(rng.below(8)), 2.pow(rng.below(12)))
+  (columns, rows, diameter) = (rng.between(1, 40), rng.between(1, 40), rng.between(1, 6))
+  cell = Cell(Cuboid { width, depth, height }, [strut((0, 0, 0), (0, 0, height))])
+  found =
+    weigh(cell, box(columns * width, rows * depth, height), [Millimeters.units(1000 * diameter)])
+
+  pitch = (F64(width) / 2.0, F64(depth) / 2.0)
+  area = area_of_discs(columns + 1, rows + 1, pitch, F64(diameter) / 2.0)
+  expect is_near(found.volume_mm3, area * F64(height) / 2.0, 0.004)
 }
 
 test "an empty sample weighs nothing" {
