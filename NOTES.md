@@ -33,7 +33,7 @@ None.
 - A point that pruning leaves in midair is pruned in its turn. All that goes this way counts as pruned, and not as loose, even if it was cut off from the base along the way.
 - Diameters are set at points, so a waist that falls partway along a strut doesn't narrow it. That doesn't affect whether the sample is ready. The sheet gives the thinnest and thickest that are built.
 - Points and struts are written as CSV.
-- The weight counts metal once wherever struts overlap, and leaves out what's below the base. It's good to about 0.2%, or a few percent where thousands of struts crowd together.
+- The weight counts metal once wherever struts overlap, and leaves out what's below the base. It's within 0.4% for a cell of any proportions, or a few percent where thousands of struts crowd together.
 - The sheet gives weight to the milligram and angles to 0.01 degrees. So a microscopic sample weighs 0.000 g, and a strut at 54.736 degrees is shown as 54.74 but is too flat for a limit of 54.74.
 - The limit on struts is for each shape, not for the family. It counts struts as they're listed, before they're split, shared or trimmed, so a sample can have more or fewer.
 - A shape over the limit is reported first, then a sample that doesn't fit the plate, and then a mistake in the cell's points or struts.

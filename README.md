@@ -68,6 +68,8 @@ A sample is ready if it has a strut, isn't short or a [remnant](#pruning), none 
 
 A sample that has a strut is *short* if none of its points is above the base, or if removing loose fragments, along with any pruning, lowered its highest point by the cell's height or more. Its sheet then says where the lattice stops. What's lost to trimming, such as the tip of a cone, doesn't count, and nor does lost width. So a ready sample needn't fill its shape: check the sheet's size as built.
 
+The weight comes from probing a sample until the standard error is 0.08%, which puts it within 0.4%. Where thousands of struts crowd together, probing can take several seconds, and may stop a few percent off.
+
 A million struts take about 5 seconds and 400 MB, and both grow in proportion. The limit counts struts before they're split where they meet, so a body-centered box at the limit has 10 million, and takes about half a minute and 2.6 GB. Cutting is slower on a very fine grid: a 250 mm cone of 10 mm cells takes about 14 seconds on a grid of 0.001 mm.
 
 ## Pruning
@@ -138,7 +140,7 @@ These are proved of a whole run:
 Nothing is proved of what the files or the printed lines say, including where READY appears. Nor is the weight proved, or reading the design, apart from the two refusals above. Those are tested like this:
 
 - A separate plain model is compared with generated families of up to three shapes in two thicknesses, with cells of up to 4 steps a side and shapes of up to 6, with and without pruning. That covers the exit code, the lines that are printed, every column of both CSV files, and the sheet's verdict, reasons, cell size, size as built, diameters, counts and lists of faults. For each drawing, it covers the heading and how many struts and faults are shown.
-- In those families, a sheet's weight has to be its volume times the density, and the volume no more than that of all its rods. The volume itself is compared with known formulas for a few designs, and with a rough, separate measurement for generated ones.
+- In those families, a sheet's weight has to be its volume times the density, and the volume no more than that of all its rods. The volume itself is compared with known formulas for a few designs, and with a rough, separate measurement for generated ones. It has to be within 0.4% for eight blocks of tall, flat or long cells that were measured separately, and for generated forests of posts.
 - Positions are compared with a plain model of placing. For generated families on plates, the status lines, sheets, maps' keys and STL files are read back. Each strut and point in the CSV files has to have a solid of the right size in the right place, which is closed, faces outward and stays over its footprint.
 - A map's label is tested to be legible and inside its footprint, for generated names and sizes. Where things are on a map is tested on examples.
 - The rest of the sheet, and where things are in a drawing, are tested on examples.

@@ -2,20 +2,19 @@
 //
 // Each strut is a rod that tapers from one end's diameter to the other's. Adding up the rods would
 // count the metal where they overlap several times, which is a fifth too much for a typical cell.
-// So the rods are probed at random spots, and a spot counts as 1/n if n rods contain it.
+// So the sample is probed at many spots, until the answer has settled.
 import math { pi, tau }
-import random
 import vectors { Vec3 }
 import ./grid { Point, Strut }
+import ./probing { settled_mean }
 import ./sample { Sample }
 import ./thickness { to_float }
 
-// This many probes keep the noise to about 0.2%.
-const max_probes = 100_000
+// Where thousands of rods crowd together, a probe may have to check them all, so there are fewer.
+const max_checks = 1_000_000_000
 
-// Where hundreds of rods crowd together, each probe has to check them all, so there are fewer.
-const max_checks = 20_000_000
-const min_probes = 2000
+// Rods that would fill the box around them this many times over leave little air in it.
+const packed_ratio = 4.0
 
 pub data Estimate { volume_mm3: F64, grams: F64 }
 
@@ -28,30 +27,33 @@ pub fn estimate(sample: Sample) -> Estimate {
 // What's below the base is build plate, and doesn't count.
 fn filled_volume(rods: [Rod]) -> F64 {
   if rods.is_empty() { return 0.0 }
-  bins = Bins(rods)
-  probes = (max_checks / bins.fullest()).clamp(min_probes, max_probes)
+  bounds = Bounds.around(rods)
+  bins = Bins(rods, bounds)
+  max_probes = max_checks / bins.fullest()
 
-  // With the rods laid end to end, each equal slice of their volume gets one probe.
-  slice = rods.sum(rod => rod.volume()) / F64(probes)
-  var rng = random.new(1)  // The seed is fixed, so that a design always gives the same sheet.
-  var probed = 0, next = slice * rng.float(), passed = 0.0, counted = 0.0
-  for index, rod in rods {
-    volume = rod.volume()
-    while probed < probes and next < passed + volume {
-      spot = rod.random_spot((next - passed) / volume, edit rng)
-      if spot.z >= 0.0 {
-        others = bins.near(spot).count(other => other != index and rods[other].contains(spot))
-        counted += 1.0 / F64(1 + others)
-      }
+  // With the rods laid end to end, this is how much metal there is up to the end of each.
+  var total = 0.0
+  ends = rods.map(rod => {
+    total += rod.volume()
+    total
+  })
 
-      probed += 1
-      next = slice * (F64(probed) + rng.float())
-    }
-
-    passed += volume
+  // In a packed block, most probes of the rods would count for next to nothing. It's quicker to ask
+  // how much of its box is metal.
+  if total > packed_ratio * bounds.volume() {
+    return bounds.volume() * settled_mean(max_probes, draw => {
+      spot = bounds.low + bounds.size().times(draw.in_cube)
+      if bins.near(spot).any(index => rods[index].contains(spot)) { 1.0 } else { 0.0 }
+    })
   }
 
-  counted * slice
+  // Otherwise the rods themselves are probed, and a spot counts as 1/n if n of them contain it.
+  total * settled_mean(max_probes, draw => {
+    index = ends.partition_point(end => end < total * draw.on_line)
+    spot = rods[index].spot_at(draw.in_cube)
+    if spot.z < 0.0 { return 0.0 }
+    1.0 / F64(1 + bins.near(spot).count(other => other != index and rods[other].contains(spot)))
+  })
 }
 
 // These are in millimeters.
@@ -81,11 +83,15 @@ fn Rod.radius(self, along: F64) -> F64 { @start_radius + (@end_radius - @start_r
 
 fn Rod.contains(self, spot: Vec3<F64>) -> Bool {
   along = (spot - @start).dot(@axis) / @axis.length_squared()
-  0.0 <= along <= 1.0 and (spot - @start - @axis * along).length_squared() <= @radius(along).powi(2)
+
+  // The distance from the axis rules out most rods, so it's quicker to test that first.
+  (spot - @start - @axis * along).length_squared() <= @radius(along).powi(2) and 0.0 <= along <= 1.0
 }
 
-// Picks a spot on the cross section that has this fraction of the rod's volume before it.
-fn Rod.random_spot(self, fraction: F64, edit rng: random.Rng) -> Vec3<F64> {
+// Maps the unit cube onto the rod, so that equal volumes of one go to equal volumes of the other.
+fn Rod.spot_at(self, in_cube: Vec3<F64>) -> Vec3<F64> {
+  fraction = in_cube.x  // This much of the rod's volume is before the spot's cross section.
+
   // The volume so far grows with the cube of the radius.
   (a, b) = (@start_radius, @end_radius)
   radius = (a.powi(3) + (b.powi(3) - a.powi(3)) * fraction).cbrt()
@@ -93,31 +99,54 @@ fn Rod.random_spot(self, fraction: F64, edit rng: random.Rng) -> Vec3<F64> {
 
   across = @axis.unit_perpendicular() else panic("a strut's ends differ")
   other_way = across.cross(@axis) / @axis.length()
-  turn = tau * rng.float()
-  outward = (across * turn.cos() + other_way * turn.sin()) * (radius * rng.float().sqrt())
+  turn = tau * in_cube.y
+  outward = (across * turn.cos() + other_way * turn.sin()) * (radius * in_cube.z.sqrt())
   @start + @axis * along + outward
 }
 
-// The lowest and highest corners of a box around the rod.
-fn Rod.bounds(self) -> (Vec3<F64>, Vec3<F64>) {
+fn Rod.bounds(self) -> Bounds {
   end = @start + @axis
   margin = vectors.vec3(1.0, 1.0, 1.0) * max(@start_radius, @end_radius)
-  (@start.min(end) - margin, @start.max(end) + margin)
+  Bounds { low: @start.min(end) - margin, high: @start.max(end) + margin }
 }
 
-// Divides space into cubes, and lists the positions of the rods that may reach into each.
-type Bins { side: F64, rods: Map<(Int, Int, Int), List<Int>> = Map() }
+// The lowest and highest corners of a box.
+type Bounds { low: Vec3<F64>, high: Vec3<F64> }
 
-fn Bins.new(rods: [Rod]) -> Bins {
-  // A bin has the mean volume of a cube around a rod, so on average a rod is in just a few.
-  cubes = rods.sum(rod => {
-    (low, high) = rod.bounds()
-    (high - low).max_abs_component().powi(3)
-  })
+// A box around as much of the rods as is above the base.
+fn Bounds.around(rods: [Rod]) -> Bounds {
+  var around = rods[0].bounds()
+  for rod in rods {
+    Bounds { low, high } = rod.bounds()
+    around = Bounds { low: around.low.min(low), high: around.high.max(high) }
+  }
 
-  var bins = Bins { side: (cubes / F64(rods.size)).cbrt() }
+  around.low.z = 0.0
+  around
+}
+
+fn Bounds.size(self) -> Vec3<F64> { @high - @low }
+
+fn Bounds.volume(self) -> F64 { product(@size()) }
+
+fn product(sides: Vec3<F64>) -> F64 { sides.x * sides.y * sides.z }
+
+// Divides space into boxes, and lists the positions of the rods that may reach into each.
+type Bins { size: Vec3<F64>, rods: Map<(Int, Int, Int), List<Int>> = Map() }
+
+fn Bins.new(rods: [Rod], bounds: Bounds) -> Bins {
+  // A bin is the box around a typical rod, so tall rods get tall bins, and share them only with
+  // their neighbors. Taking the mean of each side's cube puts a rod in just a few, on average.
+  var cubes = Vec3.zero<F64>()
+  for rod in rods { cubes += rod.bounds().size().map(side => side.powi(3)) }
+  typical = (cubes / F64(rods.size)).map(cube => cube.cbrt())
+
+  // Rods that are far apart would each fill several such bins alone, so those grow toward a cube.
+  room_per_rod = bounds.volume() / F64(rods.size)
+  growth = max((room_per_rod / product(typical)).cbrt(), 1.0)
+  var bins = Bins { size: typical.map(side => min(side * growth, typical.max_abs_component())) }
   for index, rod in rods {
-    (low, high) = rod.bounds()
+    Bounds { low, high } = rod.bounds()
     (first, last) = (bins.key(low), bins.key(high))
     for x in first.0..=last.0 {
       for y in first.1..=last.1 {
@@ -130,11 +159,12 @@ fn Bins.new(rods: [Rod]) -> Bins {
 }
 
 fn Bins.key(self, spot: Vec3<F64>) -> (Int, Int, Int) {
-  (@number(spot.x), @number(spot.y), @number(spot.z))
+  in_bins = spot.over(@size)
+  (bin_number(in_bins.x), bin_number(in_bins.y), bin_number(in_bins.z))
 }
 
-fn Bins.number(self, millimeters: F64) -> Int {
-  (millimeters / @side).floor().to_int() else panic("a bin is at least a grid step wide")
+fn bin_number(in_bins: F64) -> Int {
+  in_bins.floor().to_int() else panic("a bin is at least a micrometer wide")
 }
 
 // Includes every rod that contains the spot.

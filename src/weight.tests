@@ -1,3 +1,4 @@
+import random
 import ./block { Block }
 import ./cell { Cell }
 import ./design
