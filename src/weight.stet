@@ -141,9 +141,10 @@ fn Bins.new(rods: [Rod], bounds: Bounds) -> Bins {
   for rod in rods { cubes += rod.bounds().size().map(side => side.powi(3)) }
   typical = (cubes / F64(rods.size)).map(cube => cube.cbrt())
 
-  // Rods that are far apart would each fill several such bins alone, so those grow toward a cube.
+  // Rods that are far apart would each have several bins to themselves, so the two shorter sides
+  // grow until a bin is about as large as the room that a rod has.
   room_per_rod = bounds.volume() / F64(rods.size)
-  growth = max((room_per_rod / product(typical)).cbrt(), 1.0)
+  growth = max((room_per_rod / product(typical)).sqrt(), 1.0)
   var bins = Bins { size: typical.map(side => min(side * growth, typical.max_abs_component())) }
   for index, rod in rods {
     Bounds { low, high } = rod.bounds()
