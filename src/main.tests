@@ -1,7 +1,7 @@
 // These tests run the real main on a simulated machine.
 import server/scenarios {
   CommandResult, check_all_or_nothing, check_concurrent, main_host, read_file, read_file_bytes,
-  run_command, write_file,
+  run_command, start_command, write_file,
 }
 import vectors { vec3 }
 import ./helpers {
@@ -661,6 +661,15 @@ test "a folder that's in use is left alone" with scenarios {
     }
 
     expect read_file("out/results.txt") == "crushed at 4 kN"
+  })
+}
+
+test "a reader that closes its pipe ends the run quietly, whatever the verdict" with scenarios {
+  with_tool(() => {
+    process = start_command(each("hut.json out", "steep.json out"))
+    process.close_output()
+    expect process.wait_for_exit(10s) == 141 and process.stderr() == ""
+    expect read_file("out/hut_taper/sheet.txt") is not none
   })
 }
 

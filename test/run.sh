@@ -50,6 +50,16 @@ expect_exit 1 "$PROGRAM" "$examples/body-centered.json" empty
 expect_exit 3 "$PROGRAM" dropped.json empty
 diff -r family empty
 
+# Losing the status lines is reported whatever the verdicts, and the family is still whole.
+without_room() { "$@" > /dev/full; }
+expect_exit 101 without_room "$PROGRAM" dropped.json all-ready
+echo "The program couldn't write its standard output." > complaint
+diff complaint err
+diff -r dropped all-ready
+expect_exit 101 without_room "$PROGRAM" "$examples/body-centered.json" some-ready
+diff complaint err
+diff -r family some-ready
+
 expect_exit 2 "$PROGRAM" dropped.json
 expect_exit 2 "$PROGRAM" missing elsewhere
 expect_text err 'no such file or folder'
