@@ -51,6 +51,10 @@ fn run(options: Options) -> Bool {
   outcomes.all(outcome => outcome.is_ready)
 }
 
+spec fn status_lines(outcomes: [output.Outcome]) -> [u8] {
+  outcomes.flat_map(outcome => outcome.status_line().bytes + ['\n'])
+}
+
 fn report_error(exit_code: u8, message: Str) -> u8 {
   io.report(exit_code, "lattice: {system.unquoted_line(message)}")
 }
@@ -62,6 +66,17 @@ fn main() -> u8 {
   // It never exits with 0 after writing a sample that isn't ready.
   claim if result == 0 {
     every output.add_sample(_, sample, _) returned _ { sample.block.is_ready() }
+  }
+
+  // If it exits with 0 or 1, it has printed every status line.
+  claim if result <= 1 {
+    every output.save_family(_, _) returned outcomes { io.printed() == status_lines(outcomes) }
+  }
+
+  // And it has checked afterward that none was lost.
+  claim after Console.print(_) returned _ { Stdout.flush called }
+  claim if result <= 1 {
+    every Stdout.flush() returned flushed { flushed is :done }
   }
 
   options = cli.read<Options>("lattice") catch e { return cli.report(e) }
