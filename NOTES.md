@@ -19,6 +19,7 @@ None.
 11. Pruning leaves no point in midair, and takes only the struts that end at such points. So it takes nothing from a sample that has none. It never moves, shortens, merges or adds a strut.
 12. Without `prune`, or with false, nothing is pruned and no file mentions pruning.
 13. A sample that loses more struts to pruning than it keeps is never marked ready or placed, and its sheet says why.
+14. A run that exits with 0 or 1 has printed every status line.
 
 ## Other rules
 

@@ -14,7 +14,7 @@ Build it with `stet release -o out/lattice`, and run it on a design and a new or
 
 The round shapes fail because cutting leaves stubs that begin in midair. Add `"prune": true` to [leave those out](#pruning), and they're ready too. Changing `"trim"` to `"drop"` also works here, but takes sound struts as well.
 
-It exits with 0 if every sample is ready, 1 if some aren't, 2 if the command or the design is wrong, and 3 if the folder can't be written. Any other code means that it crashed, ran out of memory or couldn't print. The folder appears whole or not at all, and nothing is ever overwritten.
+It exits with 0 if every sample is ready, 1 if some aren't, 2 if the command or the design is wrong, and 3 if the folder can't be written. If it can't print its status lines, it says so and exits with 101, whatever the verdicts, though a reader that closes its pipe early ends it quietly with 141. The folder has been written by then. Otherwise, any other code means that it crashed or ran out of memory. The folder appears whole or not at all, and nothing is ever overwritten.
 
 ## The design
 
@@ -135,6 +135,7 @@ These are proved of a whole run:
 - Every footprint is within the plate. Each point of a placed sample is at least its own diameter from the edges of its footprint and from the plate's top. That the rods and balls around those points stay inside too is only tested.
 - Each footprint is at least the gap from every other that's been recorded on its plate. That a run keeps this record from one sample to the next is only tested, and so is the order of rows.
 - It never exits with 0 after writing a sample that isn't ready. When it gives each of the other codes is only tested.
+- A run that writes a family and exits with 0 or 1 has printed a status line for each sample that it wrote, and has checked afterward that no output was lost.
 - It changes the disk only by one call to Stet's library, to save a folder, and never lets that call replace a folder that's in use. That the folder then appears whole or not at all is the library's job. It's tested here against kills, power cuts, disk faults and a second run at the same time.
 
 Nothing is proved of what the files or the printed lines say, including where READY appears. Nor is the weight proved, or reading the design, apart from the two refusals above. Those are tested like this:

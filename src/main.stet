@@ -32,7 +32,7 @@ data Options {
 
 Options is cli.Cli { design as "DESIGN", folder as "FOLDER" }
 
-type Failure = bad_input(Text) | write_failed(Text)
+type Failure = bad_input(Text) | write_failed(Text) | print_failed(system.FsError)
 
 fn read_design(file: cli.File) -> Design {
   source = io.read(file.path()) catch e { fail Failure.bad_input("{e}") }
@@ -47,8 +47,17 @@ fn run(options: Options) -> Bool {
     fail Failure.write_failed("can't write {options.folder.text()}: {e}{advice}")
   }
 
-  for outcome in outcomes { Console.print(outcome.status_line()) }
+  print_status_lines(outcomes)
   outcomes.all(outcome => outcome.is_ready)
+}
+
+fn print_status_lines(outcomes: [output.Outcome]) {
+  claim io.printed() == status_lines(outcomes)
+
+  for outcome in outcomes { Console.print(outcome.status_line()) }
+
+  // The runtime reports lost output by itself only if the exit code would have been 0.
+  if Stdout.flush() is :failed(reason) { fail Failure.print_failed(reason) }
 }
 
 spec fn status_lines(outcomes: [output.Outcome]) -> [u8] {
@@ -84,6 +93,8 @@ fn main() -> u8 {
     return match failure {
       :bad_input(message) => report_error(2, message)
       :write_failed(message) => report_error(3, message)
+      :print_failed(:closed) => 141  // The reader has had enough, as with `| head`.
+      :print_failed(_) => io.report(101, "The program couldn't write its standard output.")
     }
   }
 

@@ -60,6 +60,17 @@ expect_exit 101 without_room "$PROGRAM" "$examples/body-centered.json" some-read
 diff complaint err
 diff -r family some-ready
 
+# A reader that has closed its pipe ends the run quietly, even if SIGPIPE is ignored.
+mkfifo pipe
+without_reader() (
+  trap '' PIPE
+  exec 3<> pipe > pipe 3<&-
+  "$@"
+)
+expect_exit 141 without_reader "$PROGRAM" "$examples/body-centered.json" unread
+[ ! -s err ]
+diff -r family unread
+
 expect_exit 2 "$PROGRAM" dropped.json
 expect_exit 2 "$PROGRAM" missing elsewhere
 expect_text err 'no such file or folder'
