@@ -41,25 +41,26 @@ test "a name that couldn't be a folder of its own is refused" {
 
 test "a number that's out of range is named" {
   expect complaint("[2, 0, 4]", "[2.5, 0, 4]")
-    == `"cell.points.*[0], line 7": must be a whole number`
+    == `"cell.points.ridge[0], line 7": must be a whole number`
   expect complaint("[4, 4, 4]", "[4, 4, 0]") == `"cell.size[2]": must be 1 to 1000000`
   expect complaint(`"width": 4`, `"width": 1000001`)
-    == `"shapes.*.width, line 10": must be 1 to 1000000`
+    == `"shapes.hut.width, line 10": must be 1 to 1000000`
   expect complaint("0.5", "0") == `"grid_mm": must be 0.001 to 1000`
   expect complaint("45", "91") == `"min_angle_degrees": must be 0 to 90`
   expect complaint(": 8", ": 0") == `"material.density_g_cm3": must be more than 0`
-  expect complaint("0.2]", "0]") == `"thickness_mm.*[1], line 11": must be 0.001 to 1000`
+  expect complaint("0.2]", "0]") == `"thickness_mm.taper[1], line 11": must be 0.001 to 1000`
   expect complaint("0.4", "0.4001")
-    == `"thickness_mm.*[0], line 11": must have at most 3 digits after the point`
+    == `"thickness_mm.taper[0], line 11": must have at most 3 digits after the point`
 }
 
 test "what's missing, misspelled or repeated is named" {
-  expect complaint(`"box"`, `"ball"`) == `"shapes.*.type, line 10": must be box, cylinder or cone`
+  expect complaint(`"box"`, `"ball"`) == `"shapes.hut.type, line 10": must be box, cylinder or cone`
   expect complaint(`"grid_mm"`, `"grid"`)
     == "line 2: the name at column 3 isn't allowed here. Did you mean grid_mm?"
-  expect complaint("[0.4, 0.2]", "[]") == `"thickness_mm.*, line 11": needs at least one diameter`
+  expect complaint("[0.4, 0.2]", "[]")
+    == `"thickness_mm.taper, line 11": needs at least one diameter`
   expect complaint(`"taper": [0.4, 0.2]`, "") == `"thickness_mm": needs at least one entry`
-  expect complaint(`"right": [`, `"left": [`) == `"cell.points.*, line 7": appears twice`
+  expect complaint(`"right": [`, `"left": [`) == `"cell.points.left, line 7": appears twice`
 }
 
 test "a design is pruned only if it says true" {

@@ -403,6 +403,21 @@ test "a design that's missing or wrong writes nothing" with scenarios {
   })
 }
 
+test "a mistake in a family says which shape or thickness it's in" with scenarios {
+  (original, mistake, complaint) = each(
+    (`"height": 32`, `"height": 24.5`, `"shapes.puck.height, line 4": must be a whole number`),
+    (
+      "[0.8]",
+      `[0.6], "fine": [0.5, 0.3004], "thick": [1]`,
+      `"thickness_mm.fine[1], line 4": must have at most 3 digits after the point`,
+    ),
+  )
+  with_tool(() => {
+    expect run_design(round_family().replace(original, mistake))
+      == CommandResult { exit_code: 2, stderr: "lattice: design.json: {complaint}\n" }
+  })
+}
+
 test "one shape that's too large stops the whole family" with scenarios {
   shapes = [box_json("cube", 32, 32, 32), box_json("slab", 32_000, 32_000, 32)]
   with_tool(() => {
