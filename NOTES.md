@@ -2,7 +2,7 @@
 
 ## Open questions
 
-None.
+- **Should a syntax error name the shape, thickness or point that it's in?** The ticket asks that of every mistake within one. Here a design that isn't JSON, as with a missing comma or `.5` for `0.5`, gets just its line and column, since a stray brace or quote leaves no telling where an entry ends.
 
 ## Rules that must always hold
 
@@ -20,6 +20,7 @@ None.
 12. Without `prune`, or with false, nothing is pruned and no file mentions pruning.
 13. A sample that loses more struts to pruning than it keeps is never marked ready or placed, and its sheet says why.
 14. A run that exits with 0 or 1 has printed every status line.
+15. A refusal for a mistake in a shape, a thickness or a point names it.
 
 ## Other rules
 

@@ -51,6 +51,8 @@ Struts are joined only where they meet at a grid point. A cell whose struts cros
 
 The names of shapes and thicknesses use lower-case letters, digits and hyphens.
 
+A mistake in a shape, a thickness or a point is reported with its name, as in `shapes.puck.height` or `thickness_mm.fine[1]`, where a list's first item is 0. A file that isn't valid JSON gets a line and a column instead.
+
 A shape may count as at most 5,000,000 struts, or 500,000 with a plate. To count them, divide each side of the box around it by the cell's, round each up, and multiply the three by the number of struts listed in the cell. If any shape is over the limit, the command names the first, writes nothing and exits with 2.
 
 ## What it writes

@@ -2,6 +2,7 @@
 import json { Json }
 import ./cell { Cell }
 import ./grid { Length, Point, Strut }
+import ./mistake
 import ./plate { Envelope, Gap, Plate, Side }
 import ./shape { Cuboid, Shape }
 import ./support { Degrees }
@@ -56,7 +57,11 @@ data CellFile {
 }
 
 pub fn parse(source: [u8]) -> Design {
-  file = json.decode_strict<DesignFile>(source) catch e { fail Invalid { message: "{e}" } }
+  file = json.decode_strict<DesignFile>(source) catch e {
+    place = mistake.place_in_entry(e, source) else fail Invalid { message: "{e}" }
+    fail invalid(place, "{e.reason}")
+  }
+
   from_file(file)
 }
 
