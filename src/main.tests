@@ -431,6 +431,32 @@ test "one shape that's too large stops the whole family" with scenarios {
   })
 }
 
+test "a sample's name of over 250 characters is the design's mistake" with scenarios {
+  shape = "a".repeat(each(300, 246))
+  with_tool(() => {
+    expect run_design(fine_design(posted_json(8, 8, 8), [box_json(shape, 8, 8, 8)]))
+      == too_long("{shape}_even")
+  })
+}
+
+test "a sample's name of 250 characters can be written, even on a plate" with scenarios {
+  shape = "a".repeat(245)
+  source = fine_design(posted_json(8, 8, 8), [box_json(shape, 8, 8, 8)])
+  with_tool(() => {
+    expect run_design(on_plate(source, "250, 250, 300", gap: "5"))
+      == CommandResult { stdout: "{shape}_even: READY on plate 1 at (0, 0) mm\n" }
+    expect plate_files().join(" ") == "plate-1/{shape}_even.stl plate-1/map.svg"
+  })
+}
+
+fn too_long(name: Str) -> CommandResult {
+  CommandResult {
+    exit_code: 2,
+    stderr: "lattice: design.json: "
+      + "a sample's name may have at most 250 characters, but {name} has {name.size}\n",
+  }
+}
+
 fn cube_and_puck(trim: Str) -> Text {
   shapes = [box_json("cube", 24, 24, 24), cylinder_json("puck", 40, 32)]
   steel_design(body_centered_json(8), shapes, trim)
