@@ -88,6 +88,10 @@ fn from_file(file: DesignFile) -> Design {
     }
   }
 
+  // And for one whose name is too long to be written.
+  claim if succeeds { all_names_fit(result.shapes, result.profiles) }
+  claim before Cell.new(_, _) { all_names_fit(file.shapes, file.thickness_mm) }
+
   check_names("shapes", file.shapes.keys())
   check_names("thickness_mm", file.thickness_mm.keys())
   plate = file.plate.map(given => parse_plate(given))
@@ -197,6 +201,13 @@ fn check_names(place: Str, names: [Text]) {
 // samples can't get the same folder, even on a disk that ignores case.
 fn is_name(text: Str) -> Bool {
   not text.is_empty() and text.bytes.all(byte => byte is 'a'..='z' | '0'..='9' | '-')
+}
+
+// A disk allows 255 bytes for a name, and the longest that's made from a sample's is SAMPLE.stl.
+spec fn all_names_fit(shapes: Map<Text, Shape>, profiles: Map<Text, Profile>) -> Bool {
+  every shape_name, _ in shapes {
+    every profile_name, _ in profiles { "{shape_name}_{profile_name}.stl".size <= 255 }
+  }
 }
 
 fn parse_cell(file: CellFile) -> Cell {

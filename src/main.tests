@@ -449,6 +449,30 @@ test "a sample's name of 250 characters can be written, even on a plate" with sc
   })
 }
 
+type NameSize = Int where 1 <= it <= 300
+
+// The thickness's name is as generated, or else takes the sample's to the limit or just over it.
+test "whatever its names' lengths, a family is written or is refused untouched" (
+  shape_size: NameSize,
+  generated: NameSize,
+  has_plate: Bool,
+) with scenarios {
+  profile_size = each(generated, 249 - shape_size, 250 - shape_size)
+  if profile_size < 1 { return }
+  (shape, profile) = ("s".repeat(shape_size), "t".repeat(profile_size))
+  name = "{shape}_{profile}"
+  source = hut_design.replace("hut", shape).replace("taper", profile)
+  with_tool(() => {
+    outcome = run_design(if has_plate { on_plate(source, "9, 9, 9", gap: "1") } else { source })
+    if name.size <= 250 {
+      expect outcome.exit_code == 0 and written("out/{name}/sheet.txt").starts_with(name)
+    } else {
+      expect outcome == too_long(name)
+      expect main_host().edit_disk(disk => disk.files.keys()).all(path => path.ends_with(".json"))
+    }
+  })
+}
+
 fn too_long(name: Str) -> CommandResult {
   CommandResult {
     exit_code: 2,
