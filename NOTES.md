@@ -38,7 +38,7 @@
 - The weight counts metal once wherever struts overlap, and leaves out what's below the base. It's within 0.4% for a cell of any proportions, or a few percent where thousands of struts crowd together.
 - The sheet gives weight to the milligram and angles to 0.01 degrees. So a microscopic sample weighs 0.000 g, and a strut at 54.736 degrees is shown as 54.74 but is too flat for a limit of 54.74.
 - The limit on struts is for each shape, not for the family. It counts struts as they're listed, before they're split, shared or trimmed, so a sample can have more or fewer.
-- A shape over the limit is reported first, then a sample that doesn't fit the plate, and then a mistake in the cell's points or struts.
+- A name with a character that isn't allowed is reported first, then a sample's name that's too long, then a shape over the limit, then a sample that doesn't fit the plate, and then a mistake in the cell's points or struts.
 - `Placed on` is the last row of a sheet's table, and a sample that isn't placed has no such row. The headings of sheets and drawings don't give the position.
 - Rods are turned about their own axes by differing angles, so that a slicer doesn't mistake two that meet for one broken solid.
 - A corner of a rod or ball that's within 0.00012 mm of z = 0 may be moved onto it.

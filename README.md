@@ -49,7 +49,7 @@ Sizes and positions are whole grid steps, up to 1,000,000. The base is at z = 0.
 
 Struts are joined only where they meet at a grid point. A cell whose struts cross between grid points is accepted, but they aren't joined there, so some may be removed as loose. A body-centered cell with an odd side is the usual case. A finer grid can join them: for that cell, halve `grid_mm` and double every size and position.
 
-The names of shapes and thicknesses use lower-case letters, digits and hyphens.
+The names of shapes and thicknesses use lower-case letters, digits and hyphens. A sample's name, SHAPE_THICKNESS, may have at most 250 characters, with or without a plate. If any is longer, the command names the first, writes nothing and exits with 2.
 
 A mistake in a shape, a thickness or a point is reported with its name, as in `shapes.puck.height` or `thickness_mm.fine[1]`, where a list's first item is 0. A file that isn't valid JSON gets a line and a column instead.
 
@@ -133,6 +133,7 @@ These are proved of a whole run:
 - Each sample is built from the shape and the thickness that its name says, with the design's other settings. That no sample is skipped is only tested.
 - A design with a shape that counts as more than 5,000,000 struts, or 500,000 with a plate, is refused before its cell or any sample is built, and before anything is written. That check refuses no other design. Working out the count is only tested.
 - A design with a sample that doesn't fit its plate is refused just as early, and that check refuses no other design. For both checks, the box around a shape is proved to hold the shape. That it's no larger than it needs to be is only tested.
+- A design whose names would give a sample's folder or STL file a name of over 255 bytes is refused just as early. That the limit is exactly 250 characters is only tested.
 - With a plate, each ready sample that's written gets one place and one STL file, and no other sample gets either. What's in that file, and which plate's folder it goes in, are only tested.
 - Every footprint is within the plate. Each point of a placed sample is at least its own diameter from the edges of its footprint and from the plate's top. That the rods and balls around those points stay inside too is only tested.
 - Each footprint is at least the gap from every other that's been recorded on its plate. That a run keeps this record from one sample to the next is only tested, and so is the order of rows.
@@ -140,7 +141,7 @@ These are proved of a whole run:
 - A run that writes a family and exits with 0 or 1 has printed a status line for each sample that it wrote, and has checked afterward that no output was lost.
 - It changes the disk only by one call to Stet's library, to save a folder, and never lets that call replace a folder that's in use. That the folder then appears whole or not at all is the library's job. It's tested here against kills, power cuts, disk faults and a second run at the same time.
 
-Nothing is proved of what the files or the printed lines say, including where READY appears. Nor is the weight proved, or reading the design, apart from the two refusals above. Those are tested like this:
+Nothing is proved of what the files or the printed lines say, including where READY appears. Nor is the weight proved, or reading the design, apart from the three refusals above. Those are tested like this:
 
 - A separate plain model is compared with generated families of up to three shapes in two thicknesses, with cells of up to 4 steps a side and shapes of up to 6, with and without pruning. That covers the exit code, the lines that are printed, every column of both CSV files, and the sheet's verdict, reasons, cell size, size as built, diameters, counts and lists of faults. For each drawing, it covers the heading and how many struts and faults are shown.
 - In those families, a sheet's weight has to be its volume times the density, and the volume no more than that of all its rods. The volume itself is compared with known formulas for a few designs, and with a rough, separate measurement for generated ones. It has to be within 0.4% for eight blocks of tall, flat or long cells that were measured separately, and for generated forests of posts.

@@ -15,6 +15,9 @@ const max_struts = 5_000_000
 // A strut takes far more room as a solid than as a row of a table.
 const max_struts_on_plate = 500_000
 
+// A sample's folder and its STL file are named after it, and a disk allows 255 bytes for a name.
+const max_name_size = 250
+
 pub data Design {
   grid_mm: GridStep,
   material: Material,
@@ -94,6 +97,7 @@ fn from_file(file: DesignFile) -> Design {
 
   check_names("shapes", file.shapes.keys())
   check_names("thickness_mm", file.thickness_mm.keys())
+  check_sample_names(file)
   plate = file.plate.map(given => parse_plate(given))
   check_sizes(file.shapes, file.cell, has_plate: plate is not none)
   if plate is some(given) { check_fit(file, given) }
@@ -201,6 +205,20 @@ fn check_names(place: Str, names: [Text]) {
 // samples can't get the same folder, even on a disk that ignores case.
 fn is_name(text: Str) -> Bool {
   not text.is_empty() and text.bytes.all(byte => byte is 'a'..='z' | '0'..='9' | '-')
+}
+
+fn check_sample_names(file: DesignFile) {
+  claim if succeeds { all_names_fit(file.shapes, file.thickness_mm) }
+
+  for shape_name, _ in file.shapes {
+    for profile_name, _ in file.thickness_mm {
+      name = "{shape_name}_{profile_name}"
+      if name.size > max_name_size {
+        limit = "a sample's name may have at most {max_name_size} characters"
+        fail Invalid { message: "{limit}, but {name} has {name.size}" }
+      }
+    }
+  }
 }
 
 // A disk allows 255 bytes for a name, and the longest that's made from a sample's is SAMPLE.stl.

@@ -39,6 +39,17 @@ test "a name that couldn't be a folder of its own is refused" {
   expect complaint(`"taper"`, "\"{name}\"").starts_with("\"thickness_mm.{name}\": a name needs")
 }
 
+test "the first name that's too long is reported, even before an earlier shape that's too large" {
+  (long, longer) = ("a".repeat(248), "b".repeat(249))
+  shapes = [
+    box_json("slab", 32_000, 32_000, 32),
+    box_json(long, 8, 8, 8),
+    box_json(longer, 8, 8, 8),
+  ]
+  source = steel_design(body_centered_json(8), shapes).replace("[0.5]", `[0.5], "tt": [1]`)
+  expect verdict(source) == "a sample's name may have at most 250 characters, but {long}_tt has 251"
+}
+
 test "a number that's out of range is named" {
   expect complaint("[2, 0, 4]", "[2.5, 0, 4]")
     == `"cell.points.ridge[0], line 7": must be a whole number`
