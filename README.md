@@ -14,7 +14,7 @@ Build it with `stet release -o out/lattice`, and run it on a design and a new or
 
 The round shapes fail because cutting leaves stubs that begin in midair. Add `"prune": true` to [leave those out](#pruning), and they're ready too. Changing `"trim"` to `"drop"` also works here, but takes sound struts as well.
 
-It exits with 0 if every sample is ready, 1 if some aren't, 2 if the command or the design is wrong, and 3 if the folder can't be written. If it can't print its status lines, it says so and exits with 101, whatever the verdicts, though a reader that closes its pipe early ends it quietly with 141. The folder has been written by then. Otherwise, any other code means that it crashed or ran out of memory. The folder appears whole or not at all, and nothing is ever overwritten.
+It exits with 0 if every sample is ready, 1 if some aren't, 2 if the command or the design is wrong, and 3 if the folder can't be written. If it can't print its status lines, it says so and exits with 101, whatever the verdicts, though a reader that closes its pipe early ends it quietly with 141. The folder has been written by then. Otherwise, any other code means that it crashed or ran out of memory. The folder appears whole or not at all, and nothing is ever overwritten. **An empty folder is replaced by a new one, so it can lose its group and sharing.**
 
 ## The design
 
@@ -73,6 +73,11 @@ A sample that has a strut is *short* if none of its points is above the base, or
 The weight comes from probing a sample until the standard error is 0.08%, which puts it within 0.4%. Where thousands of struts crowd together, probing can take several seconds, and may stop a few percent off.
 
 A million struts take about 5 seconds and 400 MB, and both grow in proportion. The limit counts struts before they're split where they meet, so a body-centered box at the limit has 10 million, and takes about half a minute and 2.6 GB. Cutting is slower on a very fine grid: a 250 mm cone of 10 mm cells takes about 14 seconds on a grid of 0.001 mm.
+
+**Two things can take far more memory than the count suggests:**
+
+- **A cell whose struts split many times.** With 300 struts that each run right through a cell of 10 steps, a box that counts as 475,200 struts has 4.8 million, and takes 1.5 GB.
+- **A small `layer_height`,** since nothing limits drawings. On a grid of 0.001 mm, a `layer_height` of 4 gives a 50 mm cube 12,500 drawings. With 2 mm cells, that's about 3 GB of memory and as much disk.
 
 ## Pruning
 
