@@ -138,7 +138,7 @@ These are proved of a whole run:
 - Each sample is built from the shape and the thickness that its name says, with the design's other settings. That no sample is skipped is only tested.
 - A design with a shape that counts as more than 5,000,000 struts, or 500,000 with a plate, is refused before its cell or any sample is built, and before anything is written. That check refuses no other design. Working out the count is only tested.
 - A design with a sample that doesn't fit its plate is refused just as early, and that check refuses no other design. For both checks, the box around a shape is proved to hold the shape. That it's no larger than it needs to be is only tested.
-- A design whose names would give a sample's folder or STL file a name of over 255 bytes is refused just as early. That the limit is exactly 250 characters is only tested.
+- A design for which any SHAPE_THICKNESS.stl would be over the 255 bytes that a disk allows is refused just as early. That the limit is exactly 250 characters, and that a family within it can be written, are only tested.
 - With a plate, each ready sample that's written gets one place and one STL file, and no other sample gets either. What's in that file, and which plate's folder it goes in, are only tested.
 - Every footprint is within the plate. Each point of a placed sample is at least its own diameter from the edges of its footprint and from the plate's top. That the rods and balls around those points stay inside too is only tested.
 - Each footprint is at least the gap from every other that's been recorded on its plate. That a run keeps this record from one sample to the next is only tested, and so is the order of rows.
