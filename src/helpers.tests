@@ -1,9 +1,7 @@
 import ./cell { Cell }
-import ./design
 import ./grid { Point, Strut }
 import ./lattice { Lattice }
-import ./sample { Sample, for_each_sample }
-import ./shape { Cuboid, Shape }
+import ./shape { Cone, Cuboid, Cylinder, Shape }
 
 pub fn point(x: Int, y: Int, z: Int) -> Point { Point { x, y, z } }
 
@@ -12,6 +10,12 @@ pub fn strut(a: (Int, Int, Int), b: (Int, Int, Int)) -> Strut {
 }
 
 pub fn box(width: Int, depth: Int, height: Int) -> Shape { :box(Cuboid { width, depth, height }) }
+
+pub fn cylinder(diameter: Int, height: Int) -> Shape { :cylinder(Cylinder { diameter, height }) }
+
+pub fn cone(bottom_diameter: Int, top_diameter: Int, height: Int) -> Shape {
+  :cone(Cone { bottom_diameter, top_diameter, height })
+}
 
 pub fn cube_cell(side: Int, struts: [Strut]) -> Cell {
   Cell(Cuboid { width: side, depth: side, height: side }, struts)
@@ -40,15 +44,6 @@ pub const hut_design: Str = """
     "thickness_mm": \{"taper": [0.4, 0.2]}
   }
   """
-
-// Returns what `read_sample` makes of the hut's sample, after these changes to its design.
-pub fn with_hut<T: Owned>(changes: [(Str, Str)], read_sample: fn(Sample) -> T) -> T {
-  var source: Text = hut_design
-  for (original, replacement) in changes { source = source.replace(original, replacement) }
-  var results = List<T>()
-  for_each_sample(design.parse(source), sample => results.push(read_sample(sample)))
-  results.pop() else panic("a design has a sample")
-}
 
 // A design in steel on a 1 mm grid, with struts of 0.5 mm, for a printer that manages 35 degrees.
 pub fn steel_design(cell: Str, shapes: [Text], trim: Str = "cut") -> Text {

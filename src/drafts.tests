@@ -1,0 +1,109 @@
+// Designs for tests. A test names the settings that it changes, as in
+// `Draft { ..hut, prune: true }`.
+import json
+import ./design
+import ./sample { Sample, for_each_sample }
+import ./shape { Cuboid, Shape }
+import ./tiling { Trim }
+
+// The fields are those of a design's file, and one that's none is left out of it. Numbers have no
+// ranges here, so a draft can hold a wrong one.
+pub data Draft {
+  grid_mm: Number = 1,
+  material: Text = "316L",
+  min_angle_degrees: Number = 35,
+  cell: CellDraft,
+  shapes: List<(Text, Shape)>,
+  thickness_mm: List<(Text, List<Number>)> = [("t", [0.5])],
+  trim: Trim? = none,
+  prune: Bool? = none,
+  layer_height: Int? = none,
+  plate: PlateDraft? = none,
+}
+
+pub type Number = Decimal(4)
+pub type Triple = (Int, Int, Int)
+
+pub data CellDraft { size: Triple, points: List<(Text, Triple)>, struts: List<(Text, Text)> }
+pub data PlateDraft { size_mm: List<Number>, gap_mm: Number }
+
+// Two posts with a roof that rises to the middle. Its one sample, hut_taper, is ready.
+pub const hut = Draft {
+  grid_mm: 0.5,
+  min_angle_degrees: 45,
+  cell: hut_cell(),
+  shapes: [("hut", :box(Cuboid { width: 4, depth: 1, height: 4 }))],
+  thickness_mm: [("taper", [0.4, 0.2])],
+}
+
+pub fn hut_cell(
+  foot: Triple = (0, 0, 0),
+  left: Triple = (0, 0, 2),
+  ridge: Triple = (2, 0, 4),
+) -> CellDraft {
+  CellDraft {
+    size: (4, 4, 4),
+    points: [("foot", foot), ("left", left), ("right", (4, 0, 2)), ("ridge", ridge)],
+    struts: [("foot", "left"), ("left", "ridge"), ("ridge", "right")],
+  }
+}
+
+// Returns what `read_sample` makes of the draft's only sample.
+pub fn with_sample<T: Owned>(draft: Draft, read_sample: fn(Sample) -> T) -> T {
+  var results = List<T>()
+  for_each_sample(design.parse(draft.source()), sample => results.push(read_sample(sample)))
+  expect results.size == 1
+  results.remove(0)
+}
+
+// The text of the design's file. Tests of mistakes expect the points on line 7, the shapes on line
+// 10 and the thicknesses on line 11.
+pub fn Draft.source(self) -> Text {
+  var optional = ""
+  if @trim is some(trim) { optional.add(",\n  \"trim\": \"{trim.name}\"") }
+  if @prune is some(prune) { optional.add(",\n  \"prune\": {prune}") }
+  if @layer_height is some(height) { optional.add(",\n  \"layer_height\": {height}") }
+  if @plate is some(plate) { optional.add(",\n  \"plate\": {plate_json(plate)}") }
+
+  struts = @cell.struts.map(((from, to)) => list_json([json.quote(from), json.quote(to)]))
+  """
+    \{
+      "grid_mm": {number_json(@grid_mm)},
+      "material": \{"name": {json.quote(@material)}, "density_g_cm3": 8},
+      "min_angle_degrees": {number_json(@min_angle_degrees)},
+      "cell": \{
+        "size": {triple_json(@cell.size)},
+        "points": {object_json(@cell.points, triple_json)},
+        "struts": {list_json(struts)}
+      },
+      "shapes": {object_json(@shapes, shape_json)},
+      "thickness_mm": {object_json(@thickness_mm, numbers => numbers_json(numbers))}{optional}
+    }
+    """
+}
+
+fn shape_json(shape: Shape) -> Text {
+  (form, across, height) = match shape {
+    :box(box) => ("box", "\"width\": {box.width}, \"depth\": {box.depth}", box.height)
+    :cylinder(cylinder) => ("cylinder", "\"diameter\": {cylinder.diameter}", cylinder.height)
+    :cone(cone) => {
+      ends = "\"bottom_diameter\": {cone.bottom_diameter}, \"top_diameter\": {cone.top_diameter}"
+      ("cone", ends, cone.height)
+    }
+  }
+
+  "\{\"type\": \"{form}\", {across}, \"height\": {height}}"
+}
+
+fn plate_json(plate: PlateDraft) -> Text {
+  "\{\"size_mm\": {numbers_json(plate.size_mm)}, \"gap_mm\": {number_json(plate.gap_mm)}}"
+}
+
+fn object_json<T>(entries: [(Text, T)], value_json: fn(T) -> Text) -> Text {
+  "\{{entries.map(((name, value)) => "{json.quote(name)}: {value_json(value)}").join(", ")}}"
+}
+
+fn list_json(items: [Text]) -> Text { "[{items.join(", ")}]" }
+fn triple_json(triple: Triple) -> Text { "[{triple.0}, {triple.1}, {triple.2}]" }
+fn numbers_json(numbers: [Number]) -> Text { list_json(numbers.map(number_json)) }
+fn number_json(number: Number) -> Text { number.text().without_trailing_zeros() }
