@@ -36,6 +36,10 @@ pub const hut = Draft {
   thickness_mm: [("taper", [0.4, 0.2])],
 }
 
+pub fn hut_on_plate(size_mm: [Number], gap_mm: Number) -> Draft {
+  Draft { ..hut, plate: PlateDraft { size_mm, gap_mm } }
+}
+
 pub fn hut_cell(
   foot: Triple = (0, 0, 0),
   left: Triple = (0, 0, 2),
@@ -46,6 +50,48 @@ pub fn hut_cell(
     points: [("foot", foot), ("left", left), ("right", (4, 0, 2)), ("ridge", ridge)],
     struts: [("foot", "left"), ("left", "ridge"), ("ridge", "right")],
   }
+}
+
+// A cell with a strut between each pair of positions. Its points are named after where they are.
+fn cell_between(size: Triple, ends: [(Triple, Triple)]) -> CellDraft {
+  CellDraft {
+    size,
+    points: Set.of(ends.flat_map(((from, to)) => [from, to])).map(at => ("{at}", at)),
+    struts: ends.map(((from, to)) => ("{from}", "{to}")),
+  }
+}
+
+// A cubic cell whose strut runs from its corner to `end`.
+pub fn one_strut(side: Int, end: Triple) -> CellDraft {
+  cell_between((side, side, side), [((0, 0, 0), end)])
+}
+
+// A cell that lists the same short post several times, to count as that many struts.
+pub fn repeated_post(size: Triple, times: Int) -> CellDraft {
+  cell_between(size, List<(Triple, Triple)>.filled(times, ((0, 0, 0), (0, 0, 1))))
+}
+
+pub fn body_centered(side: Int) -> CellDraft {
+  cell_between((side, side, side), diagonals((side, side, side)))
+}
+
+// The cell of examples/body-centered.json, in any size.
+pub fn body_centered_with_post(size: Triple) -> CellDraft {
+  cell_between(size, diagonals(size) + [((0, 0, 0), (0, 0, size.2))])
+}
+
+fn diagonals(size: Triple) -> List<(Triple, Triple)> {
+  (width, depth, height) = size
+  corners = [(0, 0), (width, 0), (width, depth), (0, depth)]
+  corners.map(((x, y)) => ((x, y, 0), (width - x, depth - y, height)))
+}
+
+// Editing a design's text is only for making a mistake. The test fails unless `original` is in just
+// one place.
+pub fn Draft.with_mistake(self, original: Str, mistake: Str) -> Text {
+  source = @source()
+  expect source.count(original) == 1
+  source.replace(original, mistake)
 }
 
 // Returns what `read_sample` makes of the draft's only sample.

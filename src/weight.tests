@@ -2,9 +2,8 @@ import random
 import ./block { Block }
 import ./cell { Cell }
 import ./design
-import ./helpers {
-  body_centered_cell, box, box_json, cube_cell, hut_design, posted_json, steel_design, strut,
-}
+import ./drafts { Draft, Triple, body_centered_with_post, hut }
+import ./helpers { body_centered_cell, box, cube_cell, strut }
 import ./model { Expected, Family, Settings, Solid }
 import ./sample { for_each_sample }
 import ./shape { Cuboid, Shape }
@@ -13,9 +12,8 @@ import ./thickness { Millimeters, Profile }
 
 // The hut's design has a grid of 0.5 mm, and steel of 8 g/cm3.
 fn weigh(cell: Cell, shape: Shape, profile: Profile) -> Estimate {
-  hut = design.parse(hut_design)
   block = Block(cell, shape, :cut, Slope(0))
-  estimate(Sample { name: "", design: hut, block, profile })
+  estimate(Sample { name: "", design: design.parse(hut.source()), block, profile })
 }
 
 fn is_near(found: F64, expected: F64, tolerance: F64) -> Bool {
@@ -65,29 +63,30 @@ test "a block that's packed solid weighs no more than the solid" {
   expect 5.0 * 5.0 * 5.0 <= volume <= 5.5 * 5.5 * 5.25
 }
 
-fn posted_cell(width: Int, depth: Int, height: Int) -> Cell {
-  design.parse(steel_design(posted_json(width, depth, height), [box_json("s", 1, 1, 1)])).cell
+fn cell_with_post(size: Triple) -> Cell {
+  design.parse(Draft { ..hut, cell: body_centered_with_post(size) }.source()).cell
 }
 
 // These volumes were measured separately, from the CSV files.
 test "a block of tall cells is weighed to within 0.4%" {
   (side, across, diameter, measured) =
     each((4, 88, 600, 26_695.0), (4, 96, 600, 31_700.0), (2, 100, 400, 54_110.0))
-  found =
-    weigh(posted_cell(side, side, 100), box(across, across, 100), [Millimeters.units(diameter)])
+  found = weigh(cell_with_post((side, side, 100)), box(across, across, 100), [
+    Millimeters.units(diameter),
+  ])
   expect is_near(found.volume_mm3, measured, 0.004)
 }
 
 // These were measured in the same way. The last two blocks are packed nearly solid.
 test "a block of cells of other proportions is weighed to within 0.4%" {
-  ((width, depth, height), shape, diameter, measured) = each(
+  (size, shape, diameter, measured) = each(
     ((100, 100, 2), box(200, 200, 100), 600, 11_983.0),
     ((100, 2, 2), box(100, 60, 60), 600, 29_383.0),
     ((100, 2, 100), box(200, 100, 200), 2000, 83_351.0),
     ((1, 1, 100), box(50, 50, 100), 600, 32_492.0),
     ((2, 2, 1000), box(100, 100, 1000), 6000, 1_562_800.0),
   )
-  found = weigh(posted_cell(width, depth, height), shape, [Millimeters.units(diameter)])
+  found = weigh(cell_with_post(size), shape, [Millimeters.units(diameter)])
   expect is_near(found.volume_mm3, measured, 0.004)
 }
 
