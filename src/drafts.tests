@@ -36,6 +36,13 @@ pub const hut = Draft {
   thickness_mm: [("taper", [0.4, 0.2])],
 }
 
+// A design on a 0.5 mm grid, in one thickness of 0.8 mm that's named even.
+pub fn fine_draft(take cell: CellDraft, take shapes: List<(Text, Shape)>) -> Draft {
+  Draft { grid_mm: 0.5, cell, shapes, thickness_mm: [("even", [0.8])] }
+}
+
+pub const large_plate = PlateDraft { size_mm: [250, 250, 300], gap_mm: 5 }
+
 pub fn hut_on_plate(size_mm: [Number], gap_mm: Number) -> Draft {
   Draft { ..hut, plate: PlateDraft { size_mm, gap_mm } }
 }
@@ -84,6 +91,32 @@ fn diagonals(size: Triple) -> List<(Triple, Triple)> {
   (width, depth, height) = size
   corners = [(0, 0), (width, 0), (width, depth), (0, depth)]
   corners.map(((x, y)) => ((x, y, 0), (width - x, depth - y, height)))
+}
+
+// A cubic cell of 8 steps. Each strut is written as its ends' coordinates, such as "000-044".
+fn cell_of_digits(struts: Str) -> CellDraft {
+  cell_between((8, 8, 8), struts.words().map(word => (digits(word[..3]), digits(word[4..]))))
+}
+
+fn digits(word: Str) -> Triple {
+  number = word.to_int() else panic("it's three digits")
+  (number / 100, number / 10 % 10, number % 10)
+}
+
+pub fn diamond() -> CellDraft {
+  cell_of_digits("""
+    000-222 088-266 808-626 880-662 044-222 044-266 404-222 404-626
+    440-222 440-662 448-266 448-626 484-266 484-662 844-626 844-662
+    """)
+}
+
+pub fn octet() -> CellDraft {
+  cell_of_digits("""
+    000-044 000-404 000-440 008-044 008-404 008-448 080-044 080-440 080-484
+    088-044 088-448 088-484 800-404 800-440 800-844 808-404 808-448 808-844
+    880-440 880-484 880-844 888-448 888-484 888-844 044-404 044-440 044-448
+    044-484 404-440 404-448 404-844 440-484 440-844 448-484 448-844 484-844
+    """)
 }
 
 // Editing a design's text is only for making a mistake. The test fails unless `original` is in just

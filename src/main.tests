@@ -4,16 +4,23 @@ import server/scenarios {
   run_command, start_command, write_file,
 }
 import vectors { vec3 }
-import ./helpers {
-  body_centered_json, box_json, cylinder_json, diamond_json, hut_design, octet_json, on_plate,
-  one_strut_json, posted_json, steel_design, with_prune,
+import ./drafts {
+  CellDraft, Draft, Number, PlateDraft, body_centered, body_centered_with_post, diamond, fine_draft,
+  hut, hut_cell, hut_on_plate, large_plate, octet, one_strut,
 }
+import ./helpers { box, cone, cylinder }
+import ./shape { Shape }
+import ./tiling { Trim }
 import ./inspection { inspect }
-import ./model { Case, Expected, Family, printable, thousandths }
+import ./model { Case, Expected, Family, PlateSettings, printable }
 
+// The hut's roof is too flat for this printer.
+const steep_hut = Draft { ..hut, min_angle_degrees: 50 }
+
+// The machine starts with hut.json, which is ready, and steep.json, which isn't.
 fn with_tool(scene: fn()) {
-  steep = hut_design.replace("45", "50")
-  files: [(Str, [u8])] = [("hut.json", hut_design.bytes), ("steep.json", steep.bytes)]
+  (hut_source, steep_source) = (hut.source(), steep_hut.source())
+  files: [(Str, [u8])] = [("hut.json", hut_source.bytes), ("steep.json", steep_source.bytes)]
   scenarios.run(main, autostart: false, files: files, scene)
 }
 
@@ -53,19 +60,16 @@ test "a sample that isn't ready is still written, and the exit code is 1" with s
 test "one sample in midair makes the exit code 1, wherever it is in the family" with scenarios {
   // At a width of 3, the roof's right half is cut back to a stub that hangs from the ridge.
   stubbed = each(0..3)
-  shapes = List.filled_by(3, index => {
-    width = if index == stubbed { 3 } else { 4 }
-    "\"s{index}\": \{\"type\": \"box\", \"width\": {width}, \"depth\": 1, \"height\": 4}"
+  shapes = List<(Text, Shape)>.filled_by(3, index => {
+    ("s{index}", box(if index == stubbed { 3 } else { 4 }, 1, 4))
   })
 
   verdicts = List.filled_by(3, index => {
     "s{index}_taper: {if index == stubbed { "NOT READY" } else { "READY" }}\n"
   })
 
-  hut = `"hut": {"type": "box", "width": 4, "depth": 1, "height": 4}`
   with_tool(() => {
-    write_file("three.json", hut_design.replace(hut, shapes.join(", ")))
-    expect run_command("three.json out")
+    expect run_design(Draft { ..hut, shapes })
       == CommandResult { exit_code: 1, stdout: verdicts.join("") }
     expect written("out/s{stubbed}_taper/sheet.txt").contains("- 1 point would begin in midair.\n")
   })
@@ -73,16 +77,22 @@ test "one sample in midair makes the exit code 1, wherever it is in the family" 
 
 fn written(path: Str) -> Text { read_file(path) else panic("the file was written") }
 
-fn run_design(source: Str) -> CommandResult {
+// Runs the tool on a design, with the folder `out` for its output.
+fn run_design(draft: Draft) -> CommandResult { run_source(draft.source()) }
+
+fn run_source(source: Str) -> CommandResult {
   write_file("design.json", source)
   run_command("design.json out")
 }
 
 test "a stump isn't ready, and its files say so" with scenarios {
-  shapes = [box_json("tall", 20, 20, 100), box_json("low", 20, 20, 10)]
-  posts = steel_design(one_strut_json(10, (0, 0, 9)), shapes)
-    .replace(`"grid_mm": 1`, `"grid_mm": 0.5`)
-    .replace(`"t": [0.5]`, `"even": [0.5], "taper": [0.8, 0.4]`)
+  posts = Draft {
+    grid_mm: 0.5,
+    cell: one_strut(10, end: (0, 0, 9)),
+    shapes: [("tall", box(20, 20, 100)), ("low", box(20, 20, 10))],
+    thickness_mm: [("even", [0.5]), ("taper", [0.8, 0.4])],
+  }
+
   with_tool(() => {
     expect run_design(posts) == CommandResult {
       exit_code: 1,
@@ -99,17 +109,25 @@ test "a stump isn't ready, and its files say so" with scenarios {
 
 // The second row's post is loose. Trimming leaves it 1 or 2 steps high, so the top drops by 3 or 4.
 test "a sample is short once its top has dropped by a whole cell" with scenarios {
-  shapes = [box_json("five", 4, 4, 5), box_json("six", 4, 4, 6)]
+  draft = Draft {
+    cell: one_strut(4, end: (0, 0, 2)),
+    shapes: [("five", box(4, 4, 5)), ("six", box(4, 4, 6))],
+  }
+
   with_tool(() => {
-    expect run_design(steel_design(one_strut_json(4, (0, 0, 2)), shapes))
+    expect run_design(draft)
       == CommandResult { exit_code: 1, stdout: "five_t: READY\nsix_t: NOT READY\n" }
   })
 }
 
 test "a sample that only lies on the base isn't ready, even if nothing was loose" with scenarios {
-  shapes = [box_json("thin", 8, 8, 3), box_json("cube", 8, 8, 8)]
+  draft = Draft {
+    cell: one_strut(4, end: (4, 0, 0)),
+    shapes: [("thin", box(8, 8, 3)), ("cube", box(8, 8, 8))],
+  }
+
   with_tool(() => {
-    expect run_design(steel_design(one_strut_json(4, (4, 0, 0)), shapes))
+    expect run_design(draft)
       == CommandResult { exit_code: 1, stdout: "thin_t: NOT READY\ncube_t: NOT READY\n" }
     expect written("out/thin_t/sheet.txt")
       .starts_with("thin_t: NOT READY\n- The lattice stops at 0 mm of the 3 mm asked for.\n\n")
@@ -117,43 +135,47 @@ test "a sample that only lies on the base isn't ready, even if nothing was loose
 }
 
 test "struts that cross between grid points are accepted, but can leave a stump" with scenarios {
-  shapes = [box_json("sliver", 4, 4, 15), box_json("cube", 15, 15, 15)]
+  draft = Draft {
+    cell: body_centered(5),
+    shapes: [("sliver", box(4, 4, 15)), ("cube", box(15, 15, 15))],
+  }
+
   with_tool(() => {
-    expect run_design(steel_design(body_centered_json(5), shapes))
+    expect run_design(draft)
       == CommandResult { exit_code: 1, stdout: "sliver_t: NOT READY\ncube_t: READY\n" }
   })
 }
 
 test "height that's lost to trimming doesn't make a sample short" with scenarios {
-  spire: Text = `"spire": {"type": "cone", "bottom_diameter": 16, "top_diameter": 0, "height": 30}`
-  shapes = [spire, box_json("odd", 15, 15, 15)]
+  draft = Draft {
+    cell: body_centered(4),
+    shapes: [("spire", cone(16, 0, 30)), ("odd", box(15, 15, 15))],
+    trim: :drop,
+  }
+
   with_tool(() => {
-    expect run_design(steel_design(body_centered_json(4), shapes, trim: "drop"))
-      == CommandResult { stdout: "spire_t: READY\nodd_t: READY\n" }
+    expect run_design(draft) == CommandResult { stdout: "spire_t: READY\nodd_t: READY\n" }
   })
 }
 
-// A design on a 0.5 mm grid, with struts of 0.8 mm.
-fn fine_design(cell: Str, shapes: [Text], trim: Str = "cut") -> Text {
-  steel_design(cell, shapes, trim)
-    .replace(`"grid_mm": 1`, `"grid_mm": 0.5`)
-    .replace(`"t": [0.5]`, `"even": [0.8]`)
-}
-
-fn round_family() -> Text {
-  funnel: Text =
-    `"funnel": {"type": "cone", "bottom_diameter": 16, "top_diameter": 40, "height": 24}`
-  fine_design(body_centered_json(8), [
-    box_json("cube", 24, 24, 24),
-    cylinder_json("puck", 40, 32),
-    funnel,
+// Cutting leaves the puck and the funnel with stubs in midair.
+fn round_family() -> Draft {
+  fine_draft(body_centered(8), [
+    ("cube", box(24, 24, 24)),
+    ("puck", cylinder(40, 32)),
+    ("funnel", cone(16, 40, 24)),
   ])
 }
 
 test "pruning makes round samples ready" with scenarios {
+  draft = Draft {
+    ..round_family(),
+    thickness_mm: [("even", [0.8]), ("taper", [1.2, 0.6])],
+    prune: true,
+  }
+
   with_tool(() => {
-    source = round_family().replace("[0.8]", `[0.8], "taper": [1.2, 0.6]`)
-    expect run_design(with_prune(source)) == CommandResult {
+    expect run_design(draft) == CommandResult {
       stdout: """
         cube_even: READY
         cube_taper: READY
@@ -174,13 +196,13 @@ test "pruning makes round samples ready" with scenarios {
 
 test "saying false to pruning is the same as saying nothing" with scenarios {
   with_tool(() => {
-    outcome = run_design(with_prune(round_family(), "false"))
+    outcome = run_design(Draft { ..round_family(), prune: false })
     expect outcome == CommandResult {
       exit_code: 1,
       stdout: "cube_even: READY\npuck_even: NOT READY\nfunnel_even: NOT READY\n",
     }
 
-    write_file("plain.json", round_family())
+    write_file("plain.json", round_family().source())
     expect run_command("plain.json plain") == outcome
     for name in ["points.csv", "struts.csv", "sheet.txt", "layer-1.svg"] {
       expect written("out/puck_even/{name}") == written("plain/puck_even/{name}")
@@ -189,10 +211,9 @@ test "saying false to pruning is the same as saying nothing" with scenarios {
 }
 
 test "pruning takes four struts from a diamond cube, under either trim" with scenarios {
-  shapes = [box_json("cube", 24, 24, 24), box_json("odd", 30, 30, 30)]
-  source = fine_design(diamond_json(), shapes, trim: each("cut", "drop"))
+  draft = fine_draft(diamond(), [("cube", box(24, 24, 24)), ("odd", box(30, 30, 30))])
   with_tool(() => {
-    expect run_design(with_prune(source))
+    expect run_design(Draft { ..draft, trim: each(Trim.all), prune: true })
       == CommandResult { stdout: "cube_even: READY\nodd_even: READY\n" }
     cube = written("out/cube_even/sheet.txt")
     expect cube.contains("Struts                428\n")
@@ -202,7 +223,7 @@ test "pruning takes four struts from a diamond cube, under either trim" with sce
 
 test "a strut that's too flat isn't pruned for that" with scenarios {
   with_tool(() => {
-    expect run_design(with_prune(fine_design(octet_json(), [cylinder_json("puck", 40, 32)])))
+    expect run_design(Draft { ..fine_draft(octet(), [("puck", cylinder(40, 32))]), prune: true })
       == CommandResult { exit_code: 1, stdout: "puck_even: NOT READY\n" }
     sheet = written("out/puck_even/sheet.txt")
     expect sheet.contains(" struts are too flat to print.\n") and sheet.contains("midair: none\n")
@@ -210,19 +231,22 @@ test "a strut that's too flat isn't pruned for that" with scenarios {
 }
 
 test "a flat strut that's pruned with its tip doesn't hold a sample back" with scenarios {
-  pegged = """
-    \{"size": [4, 4, 4], "struts": [["foot", "head"], ["root", "tip"]],
-    "points": \{"foot": [1, 1, 0], "head": [1, 1, 4], "root": [1, 1, 2], "tip": [3, 1, 2]}}
-    """
+  pegged = CellDraft {
+    size: (4, 4, 4),
+    points: [("foot", (1, 1, 0)), ("head", (1, 1, 4)), ("root", (1, 1, 2)), ("tip", (3, 1, 2))],
+    struts: [("foot", "head"), ("root", "tip")],
+  }
+
   with_tool(() => {
-    expect run_design(with_prune(fine_design(pegged, [box_json("pegs", 8, 4, 8)])))
+    expect run_design(Draft { ..fine_draft(pegged, [("pegs", box(8, 4, 8))]), prune: true })
       == CommandResult { stdout: "pegs_even: READY\n" }
   })
 }
 
 test "a text for prune writes nothing" with scenarios {
+  source = Draft { ..round_family(), prune: true }.with_mistake(`"prune": true`, `"prune": "yes"`)
   with_tool(() => {
-    expect run_design(with_prune(round_family(), `"yes"`)) == CommandResult {
+    expect run_source(source) == CommandResult {
       exit_code: 2,
       stderr: "lattice: design.json: \"prune\": must be true or false\n",
     }
@@ -234,13 +258,20 @@ test "a text for prune writes nothing" with scenarios {
 // Each row stands on a hook that hangs from the post below, so pruning leaves only the first post.
 // That's 3 steps high, so the top drops by 3 or 4. Both are remnants, but only the second is short.
 test "a sample that pruning lowers by a whole cell is short" with scenarios {
-  hooked = """
-    \{"size": [4, 4, 4], "struts": [["foot", "head"], ["head", "hook"], ["hook", "next"]],
-    "points": \{"foot": [0, 0, 0], "head": [0, 0, 3], "hook": [1, 0, 2], "next": [0, 0, 4]}}
-    """
-  shapes = [box_json("six", 3, 3, 6), box_json("seven", 3, 3, 7)]
+  hooked = CellDraft {
+    size: (4, 4, 4),
+    points: [("foot", (0, 0, 0)), ("head", (0, 0, 3)), ("hook", (1, 0, 2)), ("next", (0, 0, 4))],
+    struts: [("foot", "head"), ("head", "hook"), ("hook", "next")],
+  }
+
+  draft = Draft {
+    cell: hooked,
+    shapes: [("six", box(3, 3, 6)), ("seven", box(3, 3, 7))],
+    prune: true,
+  }
+
   with_tool(() => {
-    expect run_design(with_prune(steel_design(hooked, shapes)))
+    expect run_design(draft)
       == CommandResult { exit_code: 1, stdout: "six_t: NOT READY\nseven_t: NOT READY\n" }
     expect written("out/six_t/sheet.txt")
       .starts_with("six_t: NOT READY\n- Pruning took 3 of the 4 struts.\n\n")
@@ -257,11 +288,12 @@ test "a sample that pruning lowers by a whole cell is short" with scenarios {
 }
 
 test "a funnel that's mostly pruned away isn't ready or placed, but is written" with scenarios {
-  funnel: Text =
-    `"funnel": {"type": "cone", "bottom_diameter": 8, "top_diameter": 160, "height": 24}`
-  source = fine_design(posted_json(8, 8, 8), [funnel, cylinder_json("puck", 48, 24)])
+  draft = fine_draft(body_centered_with_post((8, 8, 8)), [
+    ("funnel", cone(8, 160, 24)),
+    ("puck", cylinder(48, 24)),
+  ])
   with_tool(() => {
-    expect run_design(on_plate(with_prune(source), "250, 250, 300", gap: "5")) == CommandResult {
+    expect run_design(Draft { ..draft, prune: true, plate: large_plate }) == CommandResult {
       exit_code: 1,
       stdout: "funnel_even: NOT READY\npuck_even: READY on plate 1 at (0, 0) mm\n",
     }
@@ -275,15 +307,24 @@ test "a funnel that's mostly pruned away isn't ready or placed, but is written" 
 
 // The slab is one cell high, so it hasn't a cell's height to lose, and isn't short.
 test "a slab that's pruned down to pegs isn't ready" with scenarios {
-  reentrant = """
-    \{"size": [8, 8, 12],
-    "points": \{"a": [0, 0, 0], "b": [0, 0, 4], "c": [8, 0, 4], "d": [4, 0, 2],
-    "e": [4, 0, 10], "f": [0, 0, 8], "g": [8, 0, 8], "h": [0, 0, 12]},
-    "struts": [["a", "b"], ["b", "d"], ["c", "d"], ["d", "e"], ["e", "f"], ["e", "g"], ["g", "h"]]}
-    """
-  source = fine_design(reentrant, [box_json("slab", 32, 32, 12)]).replace(": 35", ": 25")
+  reentrant = CellDraft {
+    size: (8, 8, 12),
+    points: [
+      ("a", (0, 0, 0)),
+      ("b", (0, 0, 4)),
+      ("c", (8, 0, 4)),
+      ("d", (4, 0, 2)),
+      ("e", (4, 0, 10)),
+      ("f", (0, 0, 8)),
+      ("g", (8, 0, 8)),
+      ("h", (0, 0, 12)),
+    ],
+    struts: [("a", "b"), ("b", "d"), ("c", "d"), ("d", "e"), ("e", "f"), ("e", "g"), ("g", "h")],
+  }
+
+  draft = fine_draft(reentrant, [("slab", box(32, 32, 12))])
   with_tool(() => {
-    expect run_design(on_plate(with_prune(source), "250, 250, 300", gap: "5"))
+    expect run_design(Draft { ..draft, min_angle_degrees: 25, prune: true, plate: large_plate })
       == CommandResult { exit_code: 1, stdout: "slab_even: NOT READY\n" }
     expect written("out/slab_even/sheet.txt")
       .starts_with("slab_even: NOT READY\n- Pruning took 120 of the 145 struts.\n\n")
@@ -293,16 +334,30 @@ test "a slab that's pruned down to pegs isn't ready" with scenarios {
 // A post in two pieces has three level pegs, and a loose strut beside it. The narrower box trims
 // one peg off.
 test "pruning may take exactly half, not counting what's trimmed or loose" with scenarios {
-  pegged = """
-    \{"size": [4, 4, 4],
-    "points": \{"foot": [1, 1, 0], "head": [1, 1, 4], "root": [1, 1, 2], "west": [0, 1, 2],
-    "south": [1, 0, 2], "east": [3, 1, 2], "low": [0, 0, 1], "high": [0, 0, 3]},
-    "struts": [["foot", "head"], ["root", "west"], ["root", "south"], ["root", "east"],
-    ["low", "high"]]}
-    """
-  shapes = [box_json("half", 1, 1, 4), box_json("more", 3, 1, 4)]
+  pegged = CellDraft {
+    size: (4, 4, 4),
+    points: [
+      ("foot", (1, 1, 0)),
+      ("head", (1, 1, 4)),
+      ("root", (1, 1, 2)),
+      ("west", (0, 1, 2)),
+      ("south", (1, 0, 2)),
+      ("east", (3, 1, 2)),
+      ("low", (0, 0, 1)),
+      ("high", (0, 0, 3)),
+    ],
+    struts: [
+      ("foot", "head"),
+      ("root", "west"),
+      ("root", "south"),
+      ("root", "east"),
+      ("low", "high"),
+    ],
+  }
+
+  draft = fine_draft(pegged, [("half", box(1, 1, 4)), ("more", box(3, 1, 4))])
   with_tool(() => {
-    expect run_design(with_prune(fine_design(pegged, shapes)))
+    expect run_design(Draft { ..draft, prune: true })
       == CommandResult { exit_code: 1, stdout: "half_even: READY\nmore_even: NOT READY\n" }
     expect written("out/half_even/sheet.txt").starts_with("half_even: READY\n\n")
     expect written("out/more_even/sheet.txt")
@@ -313,8 +368,7 @@ test "pruning may take exactly half, not counting what's trimmed or loose" with 
 test "a whole family agrees with a plain model" (family: Family) with scenarios {
   if family.settings.bars().is_empty() { return }
   with_tool(() => {
-    write_file("family.json", family.source())
-    outcome = run_command("family.json out")
+    outcome = run_source(family.source())
     var verdicts = "", exit_code = 0
     for case in family.cases() {
       expected = Expected(case)
@@ -340,15 +394,14 @@ test "a whole family agrees with a plain model" (family: Family) with scenarios 
 
 // A post of 4 mm has a volume of pi d^2, or pi (D^2 + D d + d^2) / 3 if it tapers.
 test "each sample's sheet has its own volume and weight" with scenarios {
-  posts = hut_design
-    .replace(`, ["left", "ridge"], ["ridge", "right"]`, "")
-    .replace("[0, 0, 2]", "[0, 0, 4]")
-    .replace(`"grid_mm": 0.5`, `"grid_mm": 1`)
-    .replace(`"hut":`, `"one": {"type": "box", "width": 1, "depth": 1, "height": 4}, "two":`)
-    .replace(`"taper": [0.4, 0.2]`, `"even": [2], "taper": [4, 2]`)
+  posts = Draft {
+    cell: CellDraft { ..hut_cell(left: (0, 0, 4)), struts: [("foot", "left")] },
+    shapes: [("one", box(1, 1, 4)), ("two", box(4, 1, 4))],
+    thickness_mm: [("even", [2]), ("taper", [4, 2])],
+  }
+
   with_tool(() => {
-    write_file("posts.json", posts)
-    expect run_command("posts.json out").exit_code == 0
+    expect run_design(posts).exit_code == 0
     for (name, volume, weight) in [
       ("one_even", "12.57", "0.101"),
       ("one_taper", "29.32", "0.235"),
@@ -364,7 +417,8 @@ test "each sample's sheet has its own volume and weight" with scenarios {
 test "the same design always gives the same files" with scenarios {
   with_tool(() => {
     // This hut is so large that any noise in its weight would show on the sheet.
-    write_file("vast.json", hut_design.replace("0.5", "500").replace("0.4, 0.2", "400, 200"))
+    vast = Draft { ..hut, grid_mm: 500, thickness_mm: [("taper", [400, 200])] }
+    write_file("vast.json", vast.source())
     expect run_command("vast.json first") == run_command("vast.json second")
     for name in ["points.csv", "struts.csv", "sheet.txt", "layer-1.svg"] {
       expect written("first/hut_taper/{name}") == written("second/hut_taper/{name}")
@@ -378,10 +432,8 @@ test "there's a drawing for each row of cells, or for each layer that's asked fo
     expect read_file("out/hut_taper/layer-1.svg") is some(svg) and svg.contains("0.000 to 2.000 mm")
     expect read_file("out/hut_taper/layer-2.svg") is none
 
-    write_file(
-      "tall.json",
-      hut_design.replace(`"height": 4}},`, `"height": 10}}, "layer_height": 1,`),
-    )
+    tall = Draft { ..hut, shapes: [("hut", box(4, 1, 10))], layer_height: 1 }
+    write_file("tall.json", tall.source())
     _ = run_command("tall.json tall")
     expect read_file("tall/hut_taper/layer-01.svg") is not none
     expect read_file("tall/hut_taper/layer-10.svg") is some(top)
@@ -393,7 +445,7 @@ test "a design that's missing or wrong writes nothing" with scenarios {
   with_tool(() => {
     expect run_command("x out")
       == CommandResult { exit_code: 2, stderr: "lattice: \"x\": no such file or folder\n" }
-    write_file("bad.json", hut_design.replace("45", "91"))
+    write_file("bad.json", Draft { ..hut, min_angle_degrees: 91 }.source())
     expect run_command("bad.json out") == CommandResult {
       exit_code: 2,
       stderr: "lattice: bad.json: \"min_angle_degrees\": must be 0 to 90\n",
@@ -405,23 +457,27 @@ test "a design that's missing or wrong writes nothing" with scenarios {
 
 test "a mistake in a family says which shape or thickness it's in" with scenarios {
   (original, mistake, complaint) = each(
-    (`"height": 32`, `"height": 24.5`, `"shapes.puck.height, line 4": must be a whole number`),
+    (`"height": 32`, `"height": 24.5`, `"shapes.puck.height, line 10": must be a whole number`),
     (
       "[0.8]",
       `[0.6], "fine": [0.5, 0.3004], "thick": [1]`,
-      `"thickness_mm.fine[1], line 4": must have at most 3 digits after the point`,
+      `"thickness_mm.fine[1], line 11": must have at most 3 digits after the point`,
     ),
   )
   with_tool(() => {
-    expect run_design(round_family().replace(original, mistake))
+    expect run_source(round_family().with_mistake(original, mistake))
       == CommandResult { exit_code: 2, stderr: "lattice: design.json: {complaint}\n" }
   })
 }
 
 test "one shape that's too large stops the whole family" with scenarios {
-  shapes = [box_json("cube", 32, 32, 32), box_json("slab", 32_000, 32_000, 32)]
+  draft = Draft {
+    cell: body_centered(8),
+    shapes: [("cube", box(32, 32, 32)), ("slab", box(32_000, 32_000, 32))],
+  }
+
   with_tool(() => {
-    expect run_design(steel_design(body_centered_json(8), shapes)) == CommandResult {
+    expect run_design(draft) == CommandResult {
       exit_code: 2,
       stderr: "lattice: design.json: \"shapes.slab\": is too large: "
         + "it counts as 256,000,000 struts, and the limit is 5,000,000\n",
@@ -434,16 +490,16 @@ test "one shape that's too large stops the whole family" with scenarios {
 test "a sample's name of over 250 characters is the design's mistake" with scenarios {
   shape = "a".repeat(each(300, 246))
   with_tool(() => {
-    expect run_design(fine_design(posted_json(8, 8, 8), [box_json(shape, 8, 8, 8)]))
+    expect run_design(fine_draft(body_centered_with_post((8, 8, 8)), [(shape, box(8, 8, 8))]))
       == too_long("{shape}_even")
   })
 }
 
 test "a sample's name of 250 characters can be written, even on a plate" with scenarios {
   shape = "a".repeat(245)
-  source = fine_design(posted_json(8, 8, 8), [box_json(shape, 8, 8, 8)])
+  draft = fine_draft(body_centered_with_post((8, 8, 8)), [(shape, box(8, 8, 8))])
   with_tool(() => {
-    expect run_design(on_plate(source, "250, 250, 300", gap: "5"))
+    expect run_design(Draft { ..draft, plate: large_plate })
       == CommandResult { stdout: "{shape}_even: READY on plate 1 at (0, 0) mm\n" }
     expect plate_files().join(" ") == "plate-1/{shape}_even.stl plate-1/map.svg"
   })
@@ -461,9 +517,15 @@ test "whatever its names' lengths, a family is written or is refused untouched" 
   if profile_size < 1 { return }
   (shape, profile) = ("s".repeat(shape_size), "t".repeat(profile_size))
   name = "{shape}_{profile}"
-  source = hut_design.replace("hut", shape).replace("taper", profile)
+  draft = Draft {
+    ..hut,
+    shapes: [(shape, box(4, 1, 4))],
+    thickness_mm: [(profile, [0.4, 0.2])],
+    plate: if has_plate { PlateDraft { size_mm: [9, 9, 9], gap_mm: 1 } } else { none },
+  }
+
   with_tool(() => {
-    outcome = run_design(if has_plate { on_plate(source, "9, 9, 9", gap: "1") } else { source })
+    outcome = run_design(draft)
     if name.size <= 250 {
       expect outcome.exit_code == 0 and written("out/{name}/sheet.txt").starts_with(name)
     } else {
@@ -481,25 +543,31 @@ fn too_long(name: Str) -> CommandResult {
   }
 }
 
-fn cube_and_puck(trim: Str) -> Text {
-  shapes = [box_json("cube", 24, 24, 24), cylinder_json("puck", 40, 32)]
-  steel_design(body_centered_json(8), shapes, trim)
-    .replace(`"grid_mm": 1`, `"grid_mm": 0.5`)
-    .replace(`"t": [0.5]`, `"even": [0.8], "barrel": [0.6, 1.2, 0.6]`)
+// The puck is ready only if it's trimmed by dropping.
+fn cube_and_puck(trim: Trim) -> Draft {
+  Draft {
+    grid_mm: 0.5,
+    cell: body_centered(8),
+    shapes: [("cube", box(24, 24, 24)), ("puck", cylinder(40, 32))],
+    thickness_mm: [("even", [0.8]), ("barrel", [0.6, 1.2, 0.6])],
+    trim,
+  }
 }
 
+const small_plate = PlateDraft { size_mm: [60, 50, 40], gap_mm: 5 }
+
 test "the first sample that doesn't fit stops the family, even if it isn't ready" with scenarios {
-  (height, complaint) = each(
-    ("17.199", "puck_barrel, which needs 22.4 x 22.4 x 17.2 mm"),
-    ("16", "puck_even, which needs 21.6 x 21.6 x 16.8 mm"),
+  (height, complaint) = each<(Number, Str)>(
+    (17.199, "puck_barrel, which needs 22.4 x 22.4 x 17.2 mm"),
+    (16, "puck_even, which needs 21.6 x 21.6 x 16.8 mm"),
   )
+  plate = PlateDraft { size_mm: [60, 50, height], gap_mm: 5 }
   with_tool(() => {
-    expect run_design(on_plate(cube_and_puck("cut"), "60, 50, {height}", gap: "5"))
-      == CommandResult {
-        exit_code: 2,
-        stderr: "lattice: design.json: \"plate.size_mm\": "
-          + "is too small for {complaint} with its margin\n",
-      }
+    expect run_design(Draft { ..cube_and_puck(:cut), plate }) == CommandResult {
+      exit_code: 2,
+      stderr: "lattice: design.json: \"plate.size_mm\": "
+        + "is too small for {complaint} with its margin\n",
+    }
 
     expect read_file("out/cube_even/points.csv") is none
   })
@@ -507,7 +575,7 @@ test "the first sample that doesn't fit stops the family, even if it isn't ready
 
 test "samples are placed in rows, and only their sheets change" with scenarios {
   with_tool(() => {
-    expect run_design(on_plate(cube_and_puck("drop"), "60, 50, 40", gap: "5")) == CommandResult {
+    expect run_design(Draft { ..cube_and_puck(:drop), plate: small_plate }) == CommandResult {
       stdout: """
         cube_even: READY on plate 1 at (0, 0) mm
         cube_barrel: READY on plate 1 at (18.6, 0) mm
@@ -517,7 +585,7 @@ test "samples are placed in rows, and only their sheets change" with scenarios {
         """,
     }
 
-    write_file("plain.json", cube_and_puck("drop"))
+    write_file("plain.json", cube_and_puck(:drop).source())
     expect run_command("plain.json plain").exit_code == 0
     expect written("out/cube_barrel/sheet.txt") == written("plain/cube_barrel/sheet.txt")
       .replace(" g\n", " g\nPlaced on             plate 1 at (18.6, 0) mm\n")
@@ -528,14 +596,14 @@ test "samples are placed in rows, and only their sheets change" with scenarios {
 }
 
 // The puck and the odd box have stubs in midair.
-fn mixed_family() -> Text {
-  shapes = [
-    cylinder_json("puck", 40, 32),
-    box_json("cube", 24, 24, 24),
-    box_json("odd", 30, 30, 30),
-    box_json("bar", 8, 16, 24),
-  ]
-  on_plate(fine_design(body_centered_json(8), shapes), "60, 50, 40", gap: "5")
+fn mixed_family() -> Draft {
+  draft = fine_draft(body_centered(8), [
+    ("puck", cylinder(40, 32)),
+    ("cube", box(24, 24, 24)),
+    ("odd", box(30, 30, 30)),
+    ("bar", box(8, 16, 24)),
+  ])
+  Draft { ..draft, plate: small_plate }
 }
 
 test "a sample that isn't ready takes no room on a plate" with scenarios {
@@ -557,7 +625,7 @@ test "a sample that isn't ready takes no room on a plate" with scenarios {
 
 test "a sample that pruning makes ready is placed, with its shape's footprint" with scenarios {
   with_tool(() => {
-    expect run_design(with_prune(mixed_family())) == CommandResult {
+    expect run_design(Draft { ..mixed_family(), prune: true }) == CommandResult {
       stdout: """
         puck_even: READY on plate 1 at (0, 0) mm
         cube_even: READY on plate 1 at (26.6, 0) mm
@@ -578,12 +646,16 @@ test "a sample that pruning makes ready is placed, with its shape's footprint" w
 
 // In floating point, 1.1 + 0.1 + 1.1 is more than 2.3.
 test "samples can fill a plate exactly" with scenarios {
-  shapes = ["a", "b", "c", "d", "e"].map(name => box_json(name, 9, 9, 10))
-  source = steel_design(one_strut_json(1, (0, 0, 1)), shapes)
-    .replace(`"grid_mm": 1`, `"grid_mm": 0.1`)
-    .replace("[0.5]", "[0.1]")
+  draft = Draft {
+    grid_mm: 0.1,
+    cell: one_strut(1, end: (0, 0, 1)),
+    shapes: ["a", "b", "c", "d", "e"].map(name => ("{name}", box(9, 9, 10))),
+    thickness_mm: [("t", [0.1])],
+    plate: PlateDraft { size_mm: [2.3, 2.3, 1.1], gap_mm: 0.1 },
+  }
+
   with_tool(() => {
-    expect run_design(on_plate(source, "2.3, 2.3, 1.1", gap: "0.1")) == CommandResult {
+    expect run_design(draft) == CommandResult {
       stdout: """
         a_t: READY on plate 1 at (0, 0) mm
         b_t: READY on plate 1 at (1.2, 0) mm
@@ -597,18 +669,21 @@ test "samples can fill a plate exactly" with scenarios {
 }
 
 test "a sample too deep for its row starts a new plate, and none goes back" with scenarios {
-  funnel: Text = `"funnel": {"type": "cone", "bottom_diameter": 4, "top_diameter": 8, "height": 4}`
-  shapes = [
-    box_json("deep", 4, 10, 4),
-    box_json("flat", 10, 2, 4),
-    box_json("next", 6, 4, 4),
-    box_json("long", 2, 9, 4),
-    funnel,
-    box_json("tiny", 2, 2, 4),
-  ]
-  source = steel_design(one_strut_json(2, (0, 0, 2)), shapes)
+  draft = Draft {
+    cell: one_strut(2, end: (0, 0, 2)),
+    shapes: [
+      ("deep", box(4, 10, 4)),
+      ("flat", box(10, 2, 4)),
+      ("next", box(6, 4, 4)),
+      ("long", box(2, 9, 4)),
+      ("funnel", cone(4, 8, 4)),
+      ("tiny", box(2, 2, 4)),
+    ],
+    plate: PlateDraft { size_mm: [20, 20, 10], gap_mm: 0 },
+  }
+
   with_tool(() => {
-    expect run_design(on_plate(source, "20, 20, 10", gap: "0")) == CommandResult {
+    expect run_design(draft) == CommandResult {
       stdout: """
         deep_t: READY on plate 1 at (0, 0) mm
         flat_t: READY on plate 1 at (5, 0) mm
@@ -634,9 +709,9 @@ fn plate_files() -> List<Text> {
 }
 
 test "there are no plate files without a plate, or if nothing is ready" with scenarios {
-  source = each("{hut_design}", on_plate(hut_design.replace("45", "50"), "9, 9, 9", gap: "1"))
+  draft = each(hut, Draft { ..steep_hut, plate: small_plate })
   with_tool(() => {
-    _ = run_design(source)
+    _ = run_design(draft)
     expect read_file("out/hut_taper/sheet.txt") is not none and plate_files().is_empty()
   })
 }
@@ -685,9 +760,9 @@ test "just the ready samples are on plates, whole, inside and a gap apart" (
     height = max(height, case.room().2)
   }
 
-  size = [width, depth, height].map(side => thousandths(side)).join(", ")
+  plate = PlateSettings { size: [width, depth, height], gap }
   with_tool(() => {
-    lines = run_design(on_plate(family.source(), size, thousandths(gap))).stdout
+    lines = run_source(family.source(plate)).stdout
     var placed = List<Reported>(), files = Set<Text>()
     for index, case in family.cases() {
       (verdict, position) = lines.lines()[index].cut_text(" on ")
@@ -745,7 +820,7 @@ test "whatever fails, the family is written whole or not at all" with scenarios 
 test "whatever fails, the plates are written along with the family or not at all" with scenarios {
   set_time_limit(120s)
   with_tool(() => {
-    write_file("plate.json", on_plate(hut_design, "9, 9, 9", gap: "1"))
+    write_file("plate.json", hut_on_plate([9, 9, 9], gap_mm: 1).source())
     check_all_or_nothing("plate.json out")
   })
 }
@@ -756,7 +831,7 @@ test "two runs into one folder never mix their files" with scenarios {
 
 test "a damaged design is refused or built, and never crashes" (position: u16, new_byte: u8?)
     with scenarios {
-  var source = copy hut_design.bytes
+  var source = hut.source().into_bytes()
   index = Int(position) % source.size
   if new_byte is some(byte) { source[index] = byte } else { source.truncate(index) }
   with_tool(() => {

@@ -68,7 +68,15 @@ pub fn printable(take family: Family) -> Family {
   family
 }
 
-pub fn Family.source(self) -> Text {
+// These are in micrometers.
+pub data PlateSettings { size: List<Int>, gap: Int }
+
+fn PlateSettings.source(self) -> Text {
+  sides = @size.map(side => thousandths(side)).join(", ")
+  "\{\"size_mm\": [{sides}], \"gap_mm\": {thousandths(@gap)}}"
+}
+
+pub fn Family.source(self, plate: PlateSettings? = none) -> Text {
   var points = List<Text>(), struts = List<Text>()
   for i, (a, b) in @settings.bars() {
     points.push("\"a{i}\": [{a.0}, {a.1}, {a.2}], \"b{i}\": [{b.0}, {b.1}, {b.2}]")
@@ -83,8 +91,9 @@ pub fn Family.source(self) -> Text {
 
   Settings { cell, drops, prune, limit, grid, density, .. } = @settings
   prune_field: Text = if prune is some(value) { "\"prune\": {value}," } else { "" }
+  plate_field: Text = if plate is some(given) { "\"plate\": {given.source()}," } else { "" }
   """
-    \{"grid_mm": {thousandths(grid)}, {prune_field}
+    \{"grid_mm": {thousandths(grid)}, {prune_field} {plate_field}
     "material": \{"name": "", "density_g_cm3": {thousandths(density)}},
     "min_angle_degrees": {45 * Int(limit)}, "trim": "{if drops { "drop" } else { "cut" }}",
     "shapes": \{{shapes.join(", ")}}, "thickness_mm": \{{profiles.join(", ")}},
@@ -104,7 +113,7 @@ fn Solid.source(self) -> Text {
   "\{\"type\": \"{@form.name}\", {across}, \"height\": {height}}"
 }
 
-pub fn thousandths(count: Int) -> Text { "{count / 1000}.{(count % 1000).zero_pad(3)}" }
+fn thousandths(count: Int) -> Text { "{count / 1000}.{(count % 1000).zero_pad(3)}" }
 
 fn Case.millimeters(self, steps: Int) -> Text { thousandths(steps * @settings.grid) }
 
