@@ -2,8 +2,9 @@
 // `Draft { ..hut, prune: true }`.
 import json
 import ./design
+import ./helpers { box, cone, cylinder }
 import ./sample { Sample, for_each_sample }
-import ./shape { Cuboid, Shape }
+import ./shape { Shape }
 import ./tiling { Trim }
 
 // The fields are those of a design's file, and one that's none is left out of it. Numbers have no
@@ -32,16 +33,29 @@ pub const hut = Draft {
   grid_mm: 0.5,
   min_angle_degrees: 45,
   cell: hut_cell(),
-  shapes: [("hut", :box(Cuboid { width: 4, depth: 1, height: 4 }))],
+  shapes: [("hut", box(4, 1, 4))],
   thickness_mm: [("taper", [0.4, 0.2])],
 }
+
+// The hut's roof is too flat for this printer.
+pub const steep_hut = Draft { ..hut, min_angle_degrees: 50 }
 
 // A design on a 0.5 mm grid, in one thickness of 0.8 mm that's named even.
 pub fn fine_draft(take cell: CellDraft, take shapes: List<(Text, Shape)>) -> Draft {
   Draft { grid_mm: 0.5, cell, shapes, thickness_mm: [("even", [0.8])] }
 }
 
+pub const small_plate = PlateDraft { size_mm: [60, 50, 40], gap_mm: 5 }
 pub const large_plate = PlateDraft { size_mm: [250, 250, 300], gap_mm: 5 }
+
+// Cutting leaves the puck and the funnel with stubs in midair.
+pub fn round_family() -> Draft {
+  fine_draft(body_centered(8), [
+    ("cube", box(24, 24, 24)),
+    ("puck", cylinder(40, 32)),
+    ("funnel", cone(16, 40, 24)),
+  ])
+}
 
 pub fn hut_on_plate(size_mm: [Number], gap_mm: Number) -> Draft {
   Draft { ..hut, plate: PlateDraft { size_mm, gap_mm } }
