@@ -1,64 +1,59 @@
 #!/bin/sh
-# Tests the output and exit codes of the built program, $PROGRAM. It runs in an empty folder.
+# Tests the output and exit codes of the built tool, on examples/body-centered.json.
 set -eu
+. "$(dirname "$0")/helpers.sh"
 
-# Runs a command, saves what it prints in the files out and err, and checks its exit code.
-expect_exit() {
-  expected_code=$1
-  shift
-  code=0
-  "$@" > out 2> err || code=$?
-  if [ "$code" != "$expected_code" ]; then
-    echo "$*: expected exit code $expected_code, but got $code: $(cat err)"
-    exit 1
-  fi
-}
+example=$(dirname "$0")/../examples/body-centered.json
 
-expect_text() {
-  grep -qF -- "$2" "$1" || { echo "expected '$2' in $1, but got: $(cat "$1")"; exit 1; }
-}
-
-examples=$(dirname "$0")/../examples
-
-expect_exit 1 "$PROGRAM" "$examples/body-centered.json" family
-cat > expected <<'END'
-cube_even: READY
+expect_exit 1 "$PROGRAM" "$example" family
+expect_only out 'cube_even: READY
 cube_taper: READY
 puck_even: NOT READY
 puck_taper: NOT READY
 funnel_even: NOT READY
-funnel_taper: NOT READY
-END
-diff expected out
+funnel_taper: NOT READY'
 
 # The cube has 4 x 4 x 4 cells of 8 half diagonals, and 5 x 5 posts in 4 pieces each.
-[ "$(wc -l < family/cube_even/struts.csv)" = 613 ]
+expect_rows family/cube_even/struts.csv 612
+
+# Prints the example's design, with any more settings. The first run shows that it's the same.
+example_with() {
+  design grid_mm=0.5 cell="$(body_centered 8 '["a", "e"]')" layer_height=4 \
+    thickness_mm='{"even": [0.6], "taper": [0.9, 0.4]}' shapes='{
+      "cube": {"type": "box", "width": 32, "depth": 32, "height": 32},
+      "puck": {"type": "cylinder", "diameter": 48, "height": 24},
+      "funnel": {"type": "cone", "bottom_diameter": 24, "top_diameter": 48, "height": 32}}' "$@"
+}
+example_with > same.json
+expect_exit 1 "$PROGRAM" same.json same
+expect_same family same
 
 # The round shapes only fail because of the stubs that cutting leaves.
-sed 's/"cut"/"drop"/' "$examples/body-centered.json" > dropped.json
+example_with trim='"drop"' > dropped.json
 expect_exit 0 "$PROGRAM" dropped.json dropped
-sed 's/"cut"/"cut", "prune": true/' "$examples/body-centered.json" > pruned.json
+example_with prune=true > pruned.json
 expect_exit 0 "$PROGRAM" pruned.json pruned
 
 # The cube has no stubs, so pruning only adds a row to its sheet.
-diff -r -x sheet.txt family/cube_taper pruned/cube_taper
-grep -v '^Struts pruned  *0$' pruned/cube_taper/sheet.txt | diff family/cube_taper/sheet.txt -
+expect_same -x sheet.txt family/cube_taper pruned/cube_taper
+grep -v '^Struts pruned  *0$' pruned/cube_taper/sheet.txt > other-rows
+expect_same family/cube_taper/sheet.txt other-rows
 
 # An empty folder will do, but one that holds a family is left just as it was.
 mkdir empty
-expect_exit 1 "$PROGRAM" "$examples/body-centered.json" empty
+expect_exit 1 "$PROGRAM" "$example" empty
 expect_exit 3 "$PROGRAM" dropped.json empty
-diff -r family empty
+expect_same family empty
 
 # Losing the status lines is reported whatever the verdicts, and the family is still whole.
 without_room() { "$@" > /dev/full; }
+complaint="The program couldn't write its standard output."
 expect_exit 101 without_room "$PROGRAM" dropped.json all-ready
-echo "The program couldn't write its standard output." > complaint
-diff complaint err
-diff -r dropped all-ready
-expect_exit 101 without_room "$PROGRAM" "$examples/body-centered.json" some-ready
-diff complaint err
-diff -r family some-ready
+expect_only err "$complaint"
+expect_same dropped all-ready
+expect_exit 101 without_room "$PROGRAM" "$example" some-ready
+expect_only err "$complaint"
+expect_same family some-ready
 
 # A reader that has closed its pipe ends the run quietly, even if SIGPIPE is ignored.
 mkfifo pipe
@@ -67,9 +62,9 @@ without_reader() (
   exec 3<> pipe > pipe 3<&-
   "$@"
 )
-expect_exit 141 without_reader "$PROGRAM" "$examples/body-centered.json" unread
-[ ! -s err ]
-diff -r family unread
+expect_exit 141 without_reader "$PROGRAM" "$example" unread
+expect_empty err
+expect_same family unread
 
 expect_exit 2 "$PROGRAM" dropped.json
 expect_exit 2 "$PROGRAM" missing elsewhere
