@@ -295,3 +295,29 @@ test "too many struts are reported before an earlier sample that doesn't fit" {
 
   expect answer(draft) == too_large("slab", "510,000", limit: "500,000")
 }
+
+test "of several mistakes, the one that's reported goes by their kind" {
+  var draft = Draft {
+    ..hut_on_plate([1, 1, 1], gap_mm: 0),
+    cell: hut_cell(ridge: (2, 0, 5)),
+    shapes: [
+      ("hut", box(4, 1, 4)),
+      ("slab", box(32_000, 32_000, 32)),
+      ("a".repeat(250), box(4, 1, 4)),
+      ("Hut", box(4, 1, 4)),
+    ],
+  }
+
+  // Taking away each shape in turn leaves the mistake of the one before it.
+  for start in [
+    `"shapes.Hut": a name needs`,
+    "a sample's name may have at most",
+    `"shapes.slab": is too large`,
+  ] {
+    expect answer(draft).starts_with(start)
+    draft.shapes.pop()
+  }
+
+  expect answer(draft).starts_with(`"plate.size_mm": is too small`)
+  expect answer(Draft { ..draft, plate: none }) == `"cell.points.ridge": is outside the cell`
+}

@@ -1,7 +1,7 @@
 // A folder that's in use, a closed pipe, faults and two runs at once.
 import server/scenarios {
-  CommandResult, check_all_or_nothing, check_concurrent, read_file, run_command, start_command,
-  write_file,
+  CommandResult, check_all_or_nothing, check_concurrent, main_host, read_file, run_command,
+  start_command, write_file,
 }
 import ../drafts { hut_on_plate }
 import ../main { with_tool }
@@ -15,6 +15,16 @@ test "a folder that's in use is left alone" with scenarios {
     }
 
     expect read_file("out/results.txt") == "crushed at 4 kN"
+  })
+}
+
+test "a second run leaves the first one's family as it was" with scenarios {
+  with_tool(() => {
+    expect run_command("hut.json out").exit_code == 0
+    before = main_host().edit_disk(disk => copy disk.files)
+    second = run_command("steep.json out")
+    expect second.exit_code == 3 and second.stdout == "" and second.stderr.contains("exists")
+    expect main_host().edit_disk(disk => copy disk.files) == before
   })
 }
 

@@ -1,7 +1,8 @@
 // What pruning takes, and what that does to a verdict.
 import server/scenarios { CommandResult, run_command, write_file }
 import ../drafts {
-  CellDraft, Draft, body_centered_with_post, diamond, fine_draft, large_plate, octet, round_family,
+  CellDraft, Draft, PlateDraft, body_centered_with_post, diamond, fine_draft, hut, large_plate,
+  octet, round_family,
 }
 import ../helpers { box, cone, cylinder }
 import ../main { plate_files, run_design, with_tool, written }
@@ -191,5 +192,26 @@ test "pruning may take exactly half, not counting what's trimmed or loose" with 
     expect written("out/half_even/sheet.txt").starts_with("half_even: READY\n\n")
     expect written("out/more_even/sheet.txt")
       .starts_with("more_even: NOT READY\n- Pruning took 3 of the 5 struts.\n\n")
+  })
+}
+
+test "a sample with only loose struts isn't ready or placed, and isn't a remnant" with scenarios {
+  draft = Draft {
+    ..hut,
+    cell: CellDraft {
+      size: (4, 4, 4),
+      points: [("low", (1, 1, 1)), ("high", (1, 1, 3))],
+      struts: [("low", "high")],
+    },
+    shapes: [("cloud", box(8, 8, 8))],
+    prune: true,
+    plate: PlateDraft { size_mm: [50, 50, 50], gap_mm: 2 },
+  }
+
+  with_tool(() => {
+    expect run_design(draft) == CommandResult { exit_code: 1, stdout: "cloud_taper: NOT READY\n" }
+    expect written("out/cloud_taper/sheet.txt")
+      .starts_with("cloud_taper: NOT READY\n- No strut connects to the base.\n\n")
+    expect plate_files().is_empty()
   })
 }

@@ -1,18 +1,22 @@
 // Designs that are refused, with exit code 2 and nothing written.
 import server/scenarios { CommandResult, main_host, read_file, run_command, write_file }
 import ../drafts {
-  Draft, PlateDraft, body_centered, body_centered_with_post, fine_draft, hut, large_plate,
+  Draft, PlateDraft, body_centered, body_centered_with_post, fine_draft, hut, hut_cell, large_plate,
   round_family,
 }
 import ../helpers { box }
 import ../main { plate_files, run_design, run_source, with_tool, written }
 
+fn refusal(complaint: Str) -> CommandResult {
+  CommandResult { exit_code: 2, stderr: "lattice: design.json: {complaint}\n" }
+}
+
+fn is_nothing_written() -> Bool {
+  main_host().edit_disk(disk => disk.files.keys()).all(path => path.ends_with(".json"))
+}
+
 fn too_long(name: Str) -> CommandResult {
-  CommandResult {
-    exit_code: 2,
-    stderr: "lattice: design.json: "
-      + "a sample's name may have at most 250 characters, but {name} has {name.size}\n",
-  }
+  refusal("a sample's name may have at most 250 characters, but {name} has {name.size}")
 }
 
 test "a design that's missing or wrong writes nothing" with scenarios {
@@ -51,8 +55,27 @@ test "a mistake in a family says which shape or thickness it's in" with scenario
     ),
   )
   with_tool(() => {
-    expect run_source(round_family().with_mistake(original, mistake))
-      == CommandResult { exit_code: 2, stderr: "lattice: design.json: {complaint}\n" }
+    expect run_source(round_family().with_mistake(original, mistake)) == refusal(complaint)
+  })
+}
+
+test "a file that isn't JSON gets just a line and a column" with scenarios {
+  with_tool(() => {
+    expect run_source(hut.with_mistake("0.2]", ".2]"))
+      == refusal("must be JSON, but has a syntax error at line 11, column 35")
+    expect is_nothing_written()
+  })
+}
+
+test "a point outside the cell is reported, but only once the samples fit" with scenarios {
+  draft = Draft { ..hut, cell: hut_cell(ridge: (2, 0, 5)) }
+  narrow = PlateDraft { size_mm: [2.799, 10, 10], gap_mm: 1 }
+  with_tool(() => {
+    expect run_design(draft) == refusal(`"cell.points.ridge": is outside the cell`)
+    expect run_design(Draft { ..draft, plate: narrow }) == refusal(
+      `"plate.size_mm": is too small for hut_taper, which needs 2.8 x 1.3 x 2.4 mm with its margin`
+    )
+    expect is_nothing_written()
   })
 }
 
@@ -116,7 +139,7 @@ test "whatever its names' lengths, a family is written or is refused untouched" 
       expect outcome.exit_code == 0 and written("out/{name}/sheet.txt").starts_with(name)
     } else {
       expect outcome == too_long(name)
-      expect main_host().edit_disk(disk => disk.files.keys()).all(path => path.ends_with(".json"))
+      expect is_nothing_written()
     }
   })
 }

@@ -1,6 +1,6 @@
 // Which samples are ready, and how a run says so.
 import server/scenarios { CommandResult, read_file, run_command }
-import ../drafts { Draft, body_centered, hut, one_strut }
+import ../drafts { CellDraft, Draft, body_centered, hut, one_strut }
 import ../helpers { box, cone }
 import ../main { run_design, with_tool, written }
 import ../shape { Shape }
@@ -103,5 +103,32 @@ test "height that's lost to trimming doesn't make a sample short" with scenarios
 
   with_tool(() => {
     expect run_design(draft) == CommandResult { stdout: "spire_t: READY\nodd_t: READY\n" }
+  })
+}
+
+test "a roof at exactly the minimum angle is ready, and one just under it isn't" with scenarios {
+  with_tool(() => {
+    expect run_command("hut.json exact") == CommandResult { stdout: "hut_taper: READY\n" }
+    expect run_design(Draft { ..hut, min_angle_degrees: 45.01 })
+      == CommandResult { exit_code: 1, stdout: "hut_taper: NOT READY\n" }
+  })
+}
+
+// At a width of 7, the last rungs are cut back, and have no post under their ends.
+test "with a minimum angle of 0, a level strut still needs support at both ends" with scenarios {
+  draft = Draft {
+    ..hut,
+    min_angle_degrees: 0,
+    cell: CellDraft {
+      size: (4, 4, 4),
+      points: [("foot", (0, 0, 0)), ("head", (0, 0, 4)), ("left", (0, 0, 2)), ("right", (4, 0, 2))],
+      struts: [("foot", "head"), ("left", "right")],
+    },
+    shapes: [("ladder", box(8, 1, 8)), ("stub", box(7, 1, 8))],
+  }
+
+  with_tool(() => {
+    expect run_design(draft)
+      == CommandResult { exit_code: 1, stdout: "ladder_taper: READY\nstub_taper: NOT READY\n" }
   })
 }
