@@ -2,11 +2,12 @@
 import json { Json }
 import ./cell { Cell }
 import ./grid { Length, Point, Strut }
+import ./millimeters { Millimeters, describe_sides }
 import ./mistake
 import ./plate { Envelope, Gap, Plate, Side }
 import ./shape { Cuboid, Shape }
 import ./support { Degrees }
-import ./thickness { Millimeters, Profile, describe_sides }
+import ./thickness { Profile }
 import ./tiling { Trim }
 
 // The most struts that a shape may count as. It stops a mistyped size from using up the memory.

@@ -2,9 +2,10 @@
 import markup
 import ./grid { Point, Strut }
 import ./layers { Layer }
+import ./millimeters { to_float }
 import ./sample { Sample }
 import ./support
-import ./thickness { to_float }
+import ./thickness
 
 // These are in pixels. The plan is a square below the heading.
 const page_width = 800
@@ -65,7 +66,7 @@ type Plan { sample: read Sample, scale: F64 }
 // The scale is the same for every layer, and leaves room for the thickest strut at the boundary.
 fn Plan.new(sample: Sample) -> Plan {
   bounds = sample.block.shape.bounds()
-  thickest = sample.profile.max() else panic("a profile has a diameter")
+  thickest = thickness.thickest(sample.profile)
   steps =
     F64(max(bounds.width, bounds.depth)) + to_float(thickest) / to_float(sample.design.grid_mm)
   Plan { sample, scale: plan_size / steps }

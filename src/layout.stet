@@ -1,6 +1,6 @@
 // Places samples on build plates, in rows from the front left corner.
+import ./millimeters { Millimeters, format_length }
 import ./plate { Envelope, Plate }
-import ./thickness { Millimeters, short }
 
 // x and y are the footprint's corner that's nearest the origin. Plates are numbered from 1.
 pub data Placement {
@@ -11,7 +11,9 @@ pub data Placement {
   envelope: Envelope,
 }
 
-pub fn Placement.describe(self) -> Text { "plate {@plate_number} at ({short(@x)}, {short(@y)}) mm" }
+pub fn Placement.describe(self) -> Text {
+  "plate {@plate_number} at ({format_length(@x)}, {format_length(@y)}) mm"
+}
 
 pub spec fn Placement.is_within(self, plate: Plate) -> Bool {
   @x >= 0

@@ -1,6 +1,7 @@
 // The printer's build plate, and the room that a sample takes on it.
+import ./millimeters { Millimeters }
 import ./shape { Shape }
-import ./thickness { Diameter, Millimeters, Profile }
+import ./thickness { Diameter, Profile }
 
 pub type Side = Millimeters where 1 <= it <= 1000
 pub type Gap = Millimeters where 0 <= it <= 1000
@@ -17,7 +18,7 @@ pub fn Envelope.new(shape: Shape, profile: Profile, grid_mm: Millimeters) -> Env
   claim profile.has(result.margin) and profile.all(diameter => diameter <= result.margin)
 
   bounds = shape.bounds()
-  margin = profile.max() else panic("a profile has a diameter")
+  margin = thickness.thickest(profile)
   Envelope {
     width: grid_mm * bounds.width + margin * 2,
     depth: grid_mm * bounds.depth + margin * 2,

@@ -1,8 +1,8 @@
 // Draws a plate as it looks from above, with x to the right and y up the page.
 import markup
 import ./layout { Placement }
+import ./millimeters { Millimeters, describe_sides, to_float }
 import ./plate { Envelope, Plate }
-import ./thickness { Millimeters, describe_sides, to_float }
 
 // These are in pixels. The plan is below the heading, and the key is below the plan.
 const plan_left = 40.0

@@ -2,10 +2,11 @@
 import ./block { Block }
 import ./design { Design }
 import ./grid { Point }
+import ./millimeters { Millimeters }
 import ./plate { Envelope }
 import ./shape { Shape }
 import ./support { Slope }
-import ./thickness { Diameter, Millimeters, Profile }
+import ./thickness { Diameter, Profile }
 
 pub data Sample { name: Text, design: read Design, block: read Block, profile: read Profile }
 

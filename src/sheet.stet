@@ -2,8 +2,8 @@
 import unicode
 import ./block { Block }
 import ./layout { Placement }
+import ./millimeters { describe_sides, format_length }
 import ./sample { Sample }
-import ./thickness { describe_sides, short }
 import ./weight { Estimate }
 
 // Points and struts have the numbers that they have in the CSV files.
@@ -44,7 +44,7 @@ fn reasons_not_ready(sample: Sample) -> List<Text> {
 fn facts(sample: Sample, estimate: Estimate, placement: Placement?) -> Text {
   design = sample.design
   cell = design.cell.size
-  diameters = sample.profile.map(diameter => short(diameter))
+  diameters = sample.profile.map(diameter => format_length(diameter))
   density = design.material.density_g_cm3.text().without_trailing_zeros()
   asked_for: List<List<Text>> = [
     ["Shape asked for", describe_shape(sample)],
@@ -85,7 +85,8 @@ fn as_built(sample: Sample) -> List<List<Text>> {
     extremes(points.map(point => point.z)),
   ].map(((low, high)) => high - low)
   (thinnest, thickest) = extremes(points.map(point => sample.diameter_at(point)))
-  diameters = "{short(thinnest)} mm at the thinnest, {short(thickest)} mm at the thickest"
+  diameters =
+    "{format_length(thinnest)} mm at the thinnest, {format_length(thickest)} mm at the thickest"
   [
     ["Size as built", "{describe_size(sample, sides)}, between the outermost points"],
     ["Diameter as built", diameters],

@@ -2,10 +2,10 @@
 import vectors { Vec3, vec3 }
 import ./grid { Point }
 import ./layout { Placement }
+import ./millimeters { Millimeters, to_float }
 import ./sample { Sample }
 import ./solid { Joint }
 import ./surface { Triangle }
-import ./thickness { Millimeters, to_float }
 
 // A header mustn't begin with "solid", which marks an STL file as text.
 const header = "lattice sample, in millimeters".pad_end(80)

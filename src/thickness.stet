@@ -1,19 +1,15 @@
 // How the diameter of the struts varies from the bottom of a sample to its top.
 import ./grid { Length }
+import ./millimeters { Millimeters }
 
-pub type Millimeters = Decimal(3)
 pub type Diameter = Millimeters where 0.001 <= it <= 1000
-
-pub fn to_float(length: Millimeters) -> F64 { F64(length.units) / 1000.0 }
-
-pub fn short(length: Millimeters) -> Text { length.text().without_trailing_zeros() }
-
-pub fn describe_sides(sides: [Millimeters]) -> Text {
-  sides.map(side => short(side)).join(" x ") + " mm"
-}
 
 // The diameters at evenly spaced heights, with the first at the base and the last at the top.
 pub type Profile = List<Diameter> where it.size > 0, "needs at least one diameter"
+
+pub fn thickest(profile: Profile) -> Diameter {
+  profile.max() else panic("a profile has a diameter")
+}
 
 // Interpolates in a straight line between the two nearest diameters, to the nearest micrometer.
 pub fn diameter_at(profile: Profile, z: Int, height: Length) -> Diameter {

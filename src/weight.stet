@@ -6,9 +6,9 @@
 import math { pi, tau }
 import vectors { Vec3 }
 import ./grid { Point, Strut }
+import ./millimeters { to_float }
 import ./probing { settled_mean }
 import ./sample { Sample }
-import ./thickness { to_float }
 
 // Where thousands of rods crowd together, a probe may have to check them all, so there are fewer.
 const max_checks = 1_000_000_000

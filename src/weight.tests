@@ -4,11 +4,12 @@ import ./cell { Cell }
 import ./design
 import ./drafts { Draft, Triple, body_centered_with_post, hut }
 import ./helpers { body_centered_cell, box, cube_cell, strut }
+import ./millimeters { Millimeters }
 import ./model { Expected, Family, Settings, Solid }
 import ./sample { for_each_sample }
 import ./shape { Cuboid, Shape }
 import ./support { Slope }
-import ./thickness { Millimeters, Profile }
+import ./thickness { Profile }
 
 // The hut's design has a grid of 0.5 mm, and steel of 8 g/cm3.
 fn weigh(cell: Cell, shape: Shape, profile: Profile) -> Estimate {
