@@ -27,15 +27,15 @@ pub data Settings {
   density: Density,
 }
 
-pub data Solid { form: Form, sides: (BlockSide, BlockSide, BlockSide) }
+pub data BlockShape { form: Form, sides: (BlockSide, BlockSide, BlockSide) }
 
-type Solids = List<Solid> where 1 <= it.size <= 3
+type Shapes = List<BlockShape> where 1 <= it.size <= 3
 type Profiles = List<Diameters> where 1 <= it.size <= 2
 
-pub data Family { settings: Settings, solids: Solids, profiles: Profiles }
+pub data Family { settings: Settings, shapes: Shapes, profiles: Profiles }
 
 // One sample of a family.
-pub data Case { name: Text, settings: Settings, solid: Solid, diameters: Diameters }
+pub data Case { name: Text, settings: Settings, shape: BlockShape, diameters: Diameters }
 
 pub fn Settings.bars(self) -> List<Bar> {
   @ends.map(((a, b)) => (@in_cell(a), @in_cell(b))).filter(((a, b)) => a != b)
@@ -47,9 +47,9 @@ fn Settings.in_cell(self, spot: Spot) -> Spot {
 
 pub fn Family.cases(self) -> List<Case> {
   var cases = List<Case>()
-  for s, solid in @solids {
+  for s, shape in @shapes {
     for t, diameters in @profiles {
-      cases.push(Case { name: "s{s}_t{t}", settings: @settings, solid, diameters })
+      cases.push(Case { name: "s{s}_t{t}", settings: @settings, shape, diameters })
     }
   }
 
@@ -84,7 +84,7 @@ pub fn Family.source(self, plate: PlateSettings? = none) -> Text {
   }
 
   var shapes = List<Text>(), profiles = List<Text>()
-  for s, solid in @solids { shapes.push("\"s{s}\": {solid.source()}") }
+  for s, shape in @shapes { shapes.push("\"s{s}\": {shape.source()}") }
   for t, diameters in @profiles {
     profiles.push("\"t{t}\": [{diameters.map(diameter => thousandths(diameter)).join(", ")}]")
   }
@@ -102,7 +102,7 @@ pub fn Family.source(self, plate: PlateSettings? = none) -> Text {
     """
 }
 
-fn Solid.source(self) -> Text {
+fn BlockShape.source(self) -> Text {
   (a, b, height) = @sides
   across = match @form {
     :box => "\"width\": {a}, \"depth\": {b}"
@@ -123,8 +123,8 @@ pub fn Case.margin(self) -> Int { @diameters.sorted()[@diameters.size - 1] }
 
 // The footprint's width and depth, and the height that the plate needs, in micrometers.
 pub fn Case.room(self) -> Spot {
-  (a, b, height) = @solid.sides
-  (width, depth) = match @solid.form {
+  (a, b, height) = @shape.sides
+  (width, depth) = match @shape.form {
     :box => (a, b)
     :cylinder => (a, a)
     :cone => (max(a, b - 1), max(a, b - 1))
@@ -136,7 +136,7 @@ pub fn Case.room(self) -> Spot {
 
 // In millimeters, before rounding. Each given diameter counts for less the further away it is.
 fn Case.diameter(self, spot: Spot) -> F64 {
-  position = F64(spot.2) / F64(@solid.sides.2) * F64(@diameters.size - 1)
+  position = F64(spot.2) / F64(@shape.sides.2) * F64(@diameters.size - 1)
   var micrometers = 0.0
   for index, given in @diameters {
     micrometers += F64(given) * max(1.0 - (position - F64(index)).abs(), 0.0)
@@ -154,7 +154,7 @@ fn degrees(bar: Bar) -> F64 {
   (F64((bar.0.2 - bar.1.2).abs()) / length_in_steps(bar)).asin().to_degrees()
 }
 
-fn Solid.has_inside(self, spot: Spot) -> Bool {
+fn BlockShape.has_inside(self, spot: Spot) -> Bool {
   (x, y, z) = spot
   (a, b, height) = @sides
   if z < 0 or z > height { return false }
@@ -213,7 +213,7 @@ fn Case.trimmed_bars(self) -> Set<Bar> {
     var start = 0
     for end in 1..line.size {
       if not joints.has(line[end]) { continue }
-      inside = line[start..=end].filter(spot => @solid.has_inside(spot))
+      inside = line[start..=end].filter(spot => @shape.has_inside(spot))
       if inside.size > (if @settings.drops { end - start } else { 1 }) {
         bars.add((inside[0], inside[inside.size - 1]))
       }
@@ -305,7 +305,7 @@ pub fn Expected.is_ready(self) -> Bool {
 // The lines that follow the verdict on the sheet.
 fn Expected.reasons(self) -> List<Text> {
   if @bars.is_empty() { return ["- No strut connects to the base."] }
-  (built, asked) = (@case.length(highest(@bars)), @case.length(@case.solid.sides.2))
+  (built, asked) = (@case.length(highest(@bars)), @case.length(@case.shape.sides.2))
   var reasons = List<Text>()
   if not @midair.is_empty() {
     reasons.push("- {@midair.size.with_noun("point", "points")} would begin in midair.")
@@ -422,7 +422,7 @@ pub fn Expected.measure_volume(self, darts: Int) -> (F64, F64) {
   step = F64(@case.settings.grid) / 1000.0
   radii = @bars.map(((a, b)) => (@case.diameter(a) / step / 2.0, @case.diameter(b) / step / 2.0))
   margin = radii.map(((from, to)) => max(from, to)).max() else 0.0
-  (a, b, height) = @case.solid.sides
+  (a, b, height) = @case.shape.sides
   (side, top) = (F64(max(a, b)) + 2.0 * margin, F64(height) + margin)
   var rng = random.new(7), hits = 0
   for _ in 0..darts {
@@ -449,17 +449,17 @@ fn is_in_bar(dart: (F64, F64, F64), bar: Bar, radii: (F64, F64)) -> Bool {
 }
 
 // There's a layer for each row of cells, since no generated design gives a `layer_height`.
-pub fn Case.layer_count(self) -> Int { @solid.sides.2.ceil_div(@settings.cell.2) }
+pub fn Case.layer_count(self) -> Int { @shape.sides.2.ceil_div(@settings.cell.2) }
 
 // Compares a drawing's heading, and how many sound struts, flat ones and points in midair it shows.
 pub fn Expected.compare_drawing(self, index: Int, svg: Str) {
   bottom = index * @case.settings.cell.2
-  top = min(bottom + @case.settings.cell.2, @case.solid.sides.2)
+  top = min(bottom + @case.settings.cell.2, @case.shape.sides.2)
   expect svg.contains(">{@verdict()}<")
   expect svg.contains(">{@case.millimeters(bottom)} to {@case.millimeters(top)} mm above the base")
 
   // What's on the plane between two layers is in the upper one, and the top face is in the last.
-  last_plane = if top == @case.solid.sides.2 { top } else { top - 1 }
+  last_plane = if top == @case.shape.sides.2 { top } else { top - 1 }
   shown = @bars.filter(((a, b)) => {
     if a.2 == b.2 {
       bottom <= a.2 <= last_plane

@@ -47,37 +47,37 @@ fn find_sound_struts(struts: [Strut]) -> List<Strut> {
   claim is_pruned_from(result, struts)
   claim if stands_alone(struts) { result.size == struts.size }
 
-  held = find_held_points(struts)
-  kept = struts.filter(strut => stays(strut.low, held) and stays(strut.high, held))
+  grounded = find_grounded_points(struts)
+  kept = struts.filter(strut => stays(strut.low, grounded) and stays(strut.high, grounded))
 
-  // The strut that holds a point is kept, so just the points that stay are supported.
-  prove every point: Point { is_supported(point, kept) == stays(point, held) }
+  // The strut that climbs to a point is kept, so just the points that stay are supported.
+  prove every point: Point { is_supported(point, kept) == stays(point, grounded) }
   proof no_sound_strut_is_pruned(struts, kept, struts)
   kept
 }
 
-fn stays(point: Point, held: Set<Point>) -> Bool { point.is_on_base() or held.has(point) }
+fn stays(point: Point, grounded: Set<Point>) -> Bool { point.is_on_base() or grounded.has(point) }
 
-// Finds the points that a chain of rising struts reaches from the base. From the bottom up, one
+// A point is grounded if a chain of rising struts reaches it from the base. From the bottom up, one
 // pass is enough, since a point depends only on those below it.
-fn find_held_points(take struts: List<Strut>) -> Set<Point> {
+fn find_grounded_points(take struts: List<Strut>) -> Set<Point> {
   claim every point: Point {
-    result.has(point) == any strut in old struts { holds(strut, point, result) }
+    result.has(point) == any strut in old struts { climbs_to(strut, point, result) }
   }
 
   struts.sort_by_int(strut => strut.low.z)
-  var held = Set<Point>()
+  var grounded = Set<Point>()
   for at, strut in struts {
     invariant every point: Point {
-      held.has(point) == any done in struts[..at] { holds(done, point, held) }
+      grounded.has(point) == any done in struts[..at] { climbs_to(done, point, grounded) }
     }
 
-    if strut.low.z < strut.high.z and stays(strut.low, held) { held.add(strut.high) }
+    if strut.low.z < strut.high.z and stays(strut.low, grounded) { grounded.add(strut.high) }
   }
 
-  held
+  grounded
 }
 
-spec fn holds(strut: Strut, point: Point, held: Set<Point>) -> Bool {
-  strut.high == point and strut.low.z < point.z and stays(strut.low, held)
+spec fn climbs_to(strut: Strut, point: Point, grounded: Set<Point>) -> Bool {
+  strut.high == point and strut.low.z < point.z and stays(strut.low, grounded)
 }

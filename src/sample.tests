@@ -1,13 +1,17 @@
 import ./design
-import ./model { Diameters, Expected, Family, Settings, Solid }
+import ./model { BlockShape, Diameters, Expected, Family, Settings }
 import ./sheet
 import ./tables
 import ./weight { Estimate }
 
 // main.tests compares whole families. This skips the disk and the weight, to try far more designs.
-test "the files agree with a plain model" (settings: Settings, solid: Solid, diameters: Diameters) {
+test "the files agree with a plain model" (
+  settings: Settings,
+  shape: BlockShape,
+  diameters: Diameters,
+) {
   if settings.bars().is_empty() { return }
-  family = Family { settings, solids: [solid], profiles: [diameters] }
+  family = Family { settings, shapes: [shape], profiles: [diameters] }
   for_each_sample(design.parse(family.source()), sample => {
     Expected(family.cases()[0]).compare(
       tables.points_csv(sample),

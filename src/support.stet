@@ -63,15 +63,15 @@ fn find_midair_points(lattice: Lattice) -> List<Point> {
     result.has(point) == (lattice.points.has(point) and not is_supported(point, lattice.struts))
   }
 
-  var held = Set<Point>()
+  var upper_ends = Set<Point>()
   for at, strut in lattice.struts {
     invariant every point: Point {
-      held.has(point)
+      upper_ends.has(point)
         == any done in lattice.struts[..at] { done.high == point and done.low.z < point.z }
     }
 
-    if strut.low.z < strut.high.z { held.add(strut.high) }
+    if strut.low.z < strut.high.z { upper_ends.add(strut.high) }
   }
 
-  lattice.points.filter(point => not point.is_on_base() and not held.has(point))
+  lattice.points.filter(point => not point.is_on_base() and not upper_ends.has(point))
 }

@@ -5,7 +5,7 @@ import ./design
 import ./drafts { Draft, Triple, body_centered_with_post, hut }
 import ./helpers { body_centered_cell, box, cube_cell, strut }
 import ./millimeters { Millimeters }
-import ./model { Expected, Family, Settings, Solid }
+import ./model { BlockShape, Expected, Family, Settings }
 import ./sample { for_each_sample }
 import ./shape { Cuboid, Shape }
 import ./support { Slope }
@@ -132,14 +132,14 @@ type Tenths = Int where 2 <= it <= 30
 
 test "the volume is that of the space that the struts fill, however they overlap" (
   settings: Settings,
-  solid: Solid,
+  shape: BlockShape,
   bottom: Tenths,
   top: Tenths,
 ) {
   if settings.bars().is_empty() { return }
   family = Family {
     settings: Settings { ..settings, grid: 500 },
-    solids: [solid],
+    shapes: [shape],
     profiles: [[50 * bottom, 50 * top]],
   }
 
