@@ -101,8 +101,26 @@ fn top_if_short(lattice: Lattice, trimmed: Set<Strut>, cell_height: Length) -> I
   if top == 0 or trimmed.any(strut => strut.high.z - top >= cell_height) { top } else { none }
 }
 
-// Pruning took more struts than it left.
-pub fn Block.is_remnant(self) -> Bool { @struts_pruned > @lattice.struts.size }
+// Something that keeps a block from being ready.
+pub type Obstacle =
+  | no_strut
+  | points_in_midair(count: Int)
+  | struts_too_flat(count: Int)
+  | short(top: Int)
+  | remnant(pruned: Int, kept: Int)  // Pruning took more struts than it left.
+
+// This is the one list of what makes a block NOT READY. A sheet gives them in this order.
+pub fn Block.obstacles(self) -> List<Obstacle> {
+  (midair, flat) = (@faults.midair_points.size, @faults.flat_struts.size)
+  kept = @lattice.struts.size
+  var found = List<Obstacle>()
+  if kept == 0 { found.push(:no_strut) }
+  if midair > 0 { found.push(:points_in_midair(midair)) }
+  if flat > 0 { found.push(:struts_too_flat(flat)) }
+  if @short_at is some(top) { found.push(:short(top)) }
+  if @struts_pruned > kept { found.push(:remnant(@struts_pruned, kept)) }
+  found
+}
 
 pub fn Block.is_ready(self) -> Bool {
   // Nothing in a ready block begins in midair.
@@ -131,16 +149,5 @@ pub fn Block.is_ready(self) -> Bool {
     @faults.midair_points.has(point) and not support.is_supported(point, @lattice.struts)
   }
 
-  not @lattice.struts.is_empty()
-    and @short_at is none
-    and not @is_remnant()
-    and @faults.midair_points.is_empty()
-    and @faults.flat_struts.is_empty()
-}
-
-// The words that mark a sample, wherever it's reported.
-pub fn Block.status(self) -> Str {
-  claim (result == "READY") == @is_ready()
-
-  if @is_ready() { "READY" } else { "NOT READY" }
+  @obstacles().is_empty()
 }

@@ -27,7 +27,7 @@ pub fn render(sample: Sample, layer: Layer) -> Text {
   }
 
   rings = layer.midair_points.map(point => plan.ring(point))
-  heading = "{sample.name}: {sample.block.status()}"
+  heading = sample.verdict().heading()
   heights =
     "{sample.millimeters(layer.bottom)} to {sample.millimeters(layer.top)} mm above the base"
   page: Html = """

@@ -48,7 +48,7 @@ fn run(options: Options) -> Bool {
   }
 
   print_status_lines(outcomes)
-  outcomes.all(outcome => outcome.is_ready)
+  outcomes.all(outcome => outcome.verdict.is_ready)
 }
 
 fn print_status_lines(outcomes: [output.Outcome]) {

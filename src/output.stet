@@ -10,13 +10,14 @@ import ./sample { Sample, for_each_sample }
 import ./sheet
 import ./stl
 import ./tables
+import ./verdict { Verdict }
 import ./weight
 
-pub data Outcome { name: Text, status: Text, is_ready: Bool, placed_on: Text? }
+pub data Outcome { verdict: Verdict, placed_on: Text? }
 
 pub fn Outcome.status_line(self) -> Text {
-  placed_on = @placed_on else return "{@name}: {@status}"
-  "{@name}: {@status} on {placed_on}"
+  placed_on = @placed_on else return @verdict.heading()
+  "{@verdict.heading()} on {placed_on}"
 }
 
 // The folder appears whole or not at all. It has to be new or empty.
@@ -36,7 +37,7 @@ pub fn save_family(design: Design, folder: Path) -> List<Outcome> {
   // Each sample that's written is reported.
   claim if succeeds {
     every add_sample(_, sample, _) returned outcome {
-      result.has(outcome) and outcome.is_ready == sample.block.is_ready()
+      result.has(outcome) and outcome.verdict.is_ready == sample.block.is_ready()
     }
   }
 
@@ -80,9 +81,7 @@ fn place_if_ready(edit layout: Layout?, sample: Sample) -> Placement? {
 
 fn add_sample(edit tree: TreeWriter, sample: Sample, placement: Placement?) -> Outcome {
   claim if succeeds {
-    result.name == sample.name
-      and result.status == sample.block.status()
-      and result.is_ready == sample.block.is_ready()
+    result.verdict.name == sample.name and result.verdict.is_ready == sample.block.is_ready()
   }
 
   // A sample has one STL file if it's placed, and none if it isn't.
@@ -99,12 +98,7 @@ fn add_sample(edit tree: TreeWriter, sample: Sample, placement: Placement?) -> O
   add_file(edit tree, "{sample.name}/sheet.txt", sheet.render(sample, estimate, placement))
   add_drawings(edit tree, sample)
   if placement is some(placed) { add_solids(edit tree, sample, placed) }
-  Outcome {
-    name: sample.name,
-    status: sample.block.status(),
-    is_ready: sample.block.is_ready(),
-    placed_on: placement.map(placed => placed.describe()),
-  }
+  Outcome { verdict: sample.verdict(), placed_on: placement.map(placed => placed.describe()) }
 }
 
 // The drawings are numbered from 1 at the bottom, with enough zeros that their names sort in order.

@@ -7,6 +7,7 @@ import ./plate { Envelope }
 import ./shape { Shape }
 import ./support { Slope }
 import ./thickness { Diameter, Profile }
+import ./verdict { Verdict }
 
 pub data Sample { name: Text, design: read Design, block: read Block, profile: read Profile }
 
@@ -31,6 +32,8 @@ pub spec fn Sample.belongs_to(self, family: Design) -> Bool {
     }
   }
 }
+
+pub fn Sample.verdict(self) -> Verdict { Verdict { name: @name, is_ready: @block.is_ready() } }
 
 pub fn Sample.height(self) -> grid.Length { @block.shape.bounds().height }
 

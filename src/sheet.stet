@@ -1,6 +1,6 @@
 // The sheet that goes with each sample, for people to read.
 import unicode
-import ./block { Block }
+import ./block { Block, Obstacle }
 import ./layout { Placement }
 import ./millimeters { describe_sides, format_length }
 import ./sample { Sample }
@@ -9,36 +9,23 @@ import ./weight { Estimate }
 // Points and struts have the numbers that they have in the CSV files.
 pub fn render(sample: Sample, estimate: Estimate, placement: Placement? = none) -> Text {
   block = sample.block
-  var sheet = "{sample.name}: {block.status()}\n"
-  for reason in reasons_not_ready(sample) { sheet.add("- {reason}\n") }
+  var sheet = "{sample.verdict().heading()}\n"
+  for obstacle in block.obstacles() { sheet.add("- {describe_obstacle(sample, obstacle)}\n") }
   sheet + "\n" + facts(sample, estimate, placement) + midair_points(block) + flat_struts(block)
 }
 
-fn reasons_not_ready(sample: Sample) -> List<Text> {
-  block = sample.block
-  midair = block.faults.midair_points.size
-  flat = block.faults.flat_struts.size
-  var reasons = List<Text>()
-  if block.lattice.struts.is_empty() { reasons.push("No strut connects to the base.") }
-  if midair > 0 {
-    reasons.push("{midair.with_noun("point", "points")} would begin in midair.")
+fn describe_obstacle(sample: Sample, obstacle: Obstacle) -> Text {
+  match obstacle {
+    :no_strut => "No strut connects to the base."
+    :points_in_midair(count) => "{count.with_noun("point", "points")} would begin in midair."
+    :struts_too_flat(count) => "{count.with_noun("strut is", "struts are")} too flat to print."
+    :short(top) => {
+      (built, asked_for) = (describe_size(sample, [top]), describe_size(sample, [sample.height()]))
+      "The lattice stops at {built} of the {asked_for} asked for."
+    }
+    :remnant(pruned, kept) =>
+      "Pruning took {pruned.with_commas()} of the {(pruned + kept).with_commas()} struts."
   }
-
-  if flat > 0 {
-    reasons.push("{flat.with_noun("strut is", "struts are")} too flat to print.")
-  }
-
-  if block.short_at is some(top) {
-    (built, asked_for) = (describe_size(sample, [top]), describe_size(sample, [sample.height()]))
-    reasons.push("The lattice stops at {built} of the {asked_for} asked for.")
-  }
-
-  if block.is_remnant() {
-    (taken, total) = (block.struts_pruned, block.struts_pruned + block.lattice.struts.size)
-    reasons.push("Pruning took {taken.with_commas()} of the {total.with_commas()} struts.")
-  }
-
-  reasons
 }
 
 fn facts(sample: Sample, estimate: Estimate, placement: Placement?) -> Text {
