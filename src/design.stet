@@ -4,6 +4,7 @@ import ./cell { Cell }
 import ./grid { Length, Point, Strut }
 import ./millimeters { Millimeters, describe_sides }
 import ./mistake
+import ./names { SampleName, is_name, max_sample_name_size }
 import ./plate { Envelope, Gap, Plate, Side }
 import ./shape { Cuboid, Shape }
 import ./support { Degrees }
@@ -15,9 +16,6 @@ const max_struts = 5_000_000
 
 // A strut takes far more room as a solid than as a row of a table.
 const max_struts_on_plate = 500_000
-
-// A sample's folder and its STL file are named after it, and a disk allows 255 bytes for a name.
-const max_name_size = 250
 
 pub data Design {
   grid_mm: GridStep,
@@ -159,10 +157,11 @@ fn check_fit(file: DesignFile, plate: Plate) {
     for profile_name, profile in file.thickness_mm {
       envelope = Envelope(shape, profile, file.grid_mm)
       if not plate.can_hold(envelope) {
+        name = SampleName { shape: shape_name, thickness: profile_name }
         needed = describe_sides([envelope.width, envelope.depth, envelope.height])
         fail invalid(
           "plate.size_mm",
-          "is too small for {shape_name}_{profile_name}, which needs {needed} with its margin",
+          "is too small for {name}, which needs {needed} with its margin",
         )
       }
     }
@@ -202,20 +201,14 @@ fn check_names(place: Str, names: [Text]) {
   }
 }
 
-// A sample's folder is named SHAPE_THICKNESS. With no underscores or capitals in either part, two
-// samples can't get the same folder, even on a disk that ignores case.
-fn is_name(text: Str) -> Bool {
-  not text.is_empty() and text.bytes.all(byte => byte is 'a'..='z' | '0'..='9' | '-')
-}
-
 fn check_sample_names(file: DesignFile) {
   claim if succeeds { all_names_fit(file.shapes, file.thickness_mm) }
 
   for shape_name, _ in file.shapes {
     for profile_name, _ in file.thickness_mm {
-      name = "{shape_name}_{profile_name}"
-      if name.size > max_name_size {
-        limit = "a sample's name may have at most {max_name_size} characters"
+      name = SampleName { shape: shape_name, thickness: profile_name }.text()
+      if name.size > max_sample_name_size {
+        limit = "a sample's name may have at most {max_sample_name_size} characters"
         fail Invalid { message: "{limit}, but {name} has {name.size}" }
       }
     }

@@ -1,10 +1,11 @@
 // Places samples on build plates, in rows from the front left corner.
 import ./millimeters { Millimeters, format_length }
+import ./names { SampleName }
 import ./plate { Envelope, Plate }
 
 // x and y are the footprint's corner that's nearest the origin. Plates are numbered from 1.
 pub data Placement {
-  name: Text,
+  name: SampleName,
   plate_number: Int,
   x: Millimeters,
   y: Millimeters,
@@ -51,7 +52,7 @@ pub type Layout {
 
 pub fn Layout.new(plate: Plate) -> Layout { Layout { plate, placements: [], row_end: 0 } }
 
-pub fn Layout.place(edit self, name: Str, envelope: Envelope) -> Placement {
+pub fn Layout.place(edit self, name: SampleName, envelope: Envelope) -> Placement {
   require @plate.can_hold(envelope)
   claim result.name == name and result.envelope == envelope and result.is_within(@plate)
   claim @placements == old @placements + [result] and @plate == old @plate

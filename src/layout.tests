@@ -36,10 +36,11 @@ test "placing agrees with a plain model" (
   mm: Millimeters = 1
   (width, depth) = (6 + spare.0, 6 + spare.1)
   var layout = Layout(Plate { width: mm * width, depth: mm * depth, height: 1, gap: mm * gap })
+  name = SampleName { shape: "cube", thickness: "even" }
   var positions = List<Text>()
   for size in sizes {
     envelope = Envelope { width: mm * size.0, depth: mm * size.1, height: 1, margin: 0.1 }
-    positions.push(layout.place("sample", envelope).describe())
+    positions.push(layout.place(name, envelope).describe())
   }
 
   expect positions == model_positions(sizes, (width, depth), gap)

@@ -92,7 +92,7 @@ fn add_sample(edit tree: TreeWriter, sample: Sample, placement: Placement?) -> O
   claim before stl.write(written, placed, _) { identical(written, sample) and placement == placed }
 
   estimate = weight.estimate(sample)
-  tree.add_folder(sample.name)
+  tree.add_folder(sample.name.text())
   add_file(edit tree, "{sample.name}/points.csv", tables.points_csv(sample))
   add_file(edit tree, "{sample.name}/struts.csv", tables.struts_csv(sample))
   add_file(edit tree, "{sample.name}/sheet.txt", sheet.render(sample, estimate, placement))

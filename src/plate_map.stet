@@ -92,9 +92,8 @@ fn Plan.footprint(self, placement: Placement, number: Int) -> Html {
 
 // Gives the name on one line or two, or else the number that it has in the key.
 fn Plan.label(self, placement: Placement, number: Int) -> Label {
-  (shape, some(profile)) = placement.name.cut('_') else panic("a name is SHAPE_THICKNESS")
-  envelope = placement.envelope
-  for label in [Label([placement.name], envelope), Label(["{shape}_", profile], envelope)] {
+  Placement { name, envelope, .. } = placement
+  for label in [Label([name.text()], envelope), Label(name.on_two_lines(), envelope)] {
     if label.font_mm * @scale >= min_label_font { return label }
   }
 

@@ -1,12 +1,15 @@
+import ./names { SampleName }
+
 fn placed(
-  name: Str,
+  shape: Str,
+  thickness: Str,
   x: Millimeters,
   y: Millimeters,
   width: Millimeters,
   depth: Millimeters,
 ) -> Placement {
   envelope = Envelope { width, depth, height: 1, margin: 0.001 }
-  Placement { name, plate_number: 2, x, y, envelope }
+  Placement { name: SampleName { shape, thickness }, plate_number: 2, x, y, envelope }
 }
 
 // A millimeter is 4 pixels, unless the plan has to grow.
@@ -15,7 +18,7 @@ fn draw(placements: [Placement]) -> Text {
 }
 
 test "a map shows the plate and its footprints to scale, from an origin at the bottom left" {
-  svg = draw([placed("cube_even", 0, 0, 50, 20), placed("bar_even", 55, 25, 40, 10)])
+  svg = draw([placed("cube", "even", 0, 0, 50, 20), placed("bar", "even", 55, 25, 40, 10)])
   expect svg.contains(">Plate 2<") and svg.contains(">250 x 100 mm, seen from above")
   expect svg.contains("<rect id='plate' x='40' y='90' width='1000.00' height='400.00'")
   expect svg.contains("<path id='origin' d='M 40 490.00 ") and svg.contains(">origin (0, 0)<")
@@ -27,16 +30,16 @@ test "a map shows the plate and its footprints to scale, from an origin at the b
 }
 
 test "a name is turned or split to fit, or else left to the key" {
-  narrow = draw([placed("cube_barrel", 0, 0, 5, 40)])
+  narrow = draw([placed("cube", "barrel", 0, 0, 5, 40)])
   expect narrow.contains("rotate(-90 50.00 410.00)") and narrow.contains(">cube_barrel</tspan>")
-  small = draw([placed("cube_barrel", 0, 0, 14.4, 14.4)])
+  small = draw([placed("cube", "barrel", 0, 0, 14.4, 14.4)])
   expect small.contains(">cube_</tspan>") and small.contains(">barrel</tspan>")
-  tiny = draw([placed("cube_barrel", 0, 0, 5, 5)])
+  tiny = draw([placed("cube", "barrel", 0, 0, 5, 5)])
   expect tiny.contains(">1</tspan>") and tiny.contains(">1. cube_barrel: ")
 }
 
 test "a speck doesn't make the page too large to open" {
-  expect draw([placed("a_t", 0, 0, 0.003, 0.003)]).contains("viewBox='0 0 10080 ")
+  expect draw([placed("a", "t", 0, 0, 0.003, 0.003)]).contains("viewBox='0 0 10080 ")
 }
 
 fn attribute(svg: Str, name: Str) -> F64 {
@@ -52,8 +55,8 @@ test "a label is large enough to read, and stays inside its footprint" (
   depth: Micrometers,
   letters: (Letters, Letters),
 ) {
-  name = "s".repeat(letters.0) + "_" + "t".repeat(letters.1)
-  svg = draw([placed(name, 0, 0, Millimeters.units(width), Millimeters.units(depth))])
+  (shape, thickness) = ("s".repeat(letters.0), "t".repeat(letters.1))
+  svg = draw([placed(shape, thickness, 0, 0, Millimeters.units(width), Millimeters.units(depth))])
   footprint = svg.cut_text("id='footprints'").1 else panic("the group is there")
   (across, up) = (attribute(footprint, "width"), attribute(footprint, "height"))
   (length, height) = if footprint.contains("rotate(-90") { (up, across) } else { (across, up) }
@@ -64,5 +67,5 @@ test "a label is large enough to read, and stays inside its footprint" (
     expect line.cut_last('>').1 is some(shown) and F64(shown.size) * 0.6 * font <= length
   }
 
-  expect F64(name.size) * 0.6 * 16.0 < attribute(svg, "width")
+  expect F64("{shape}_{thickness}".size) * 0.6 * 16.0 < attribute(svg, "width")
 }

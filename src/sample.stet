@@ -3,20 +3,22 @@ import ./block { Block }
 import ./design { Design }
 import ./grid { Point }
 import ./millimeters { Millimeters }
+import ./names { SampleName }
 import ./plate { Envelope }
 import ./shape { Shape }
 import ./support { Slope }
 import ./thickness { Diameter, Profile }
 import ./verdict { Verdict }
 
-pub data Sample { name: Text, design: read Design, block: read Block, profile: read Profile }
+pub data Sample { name: SampleName, design: read Design, block: read Block, profile: read Profile }
 
 // A family has a sample for every shape in every thickness. Only one block is in memory at a time.
 pub fn for_each_sample<E>(design: Design, visit: fn(Sample) fails E) {
   for shape_name, shape in design.shapes {
     block = Block(design.cell, shape, design.trim, Slope(design.min_angle), design.prune)
     for profile_name, profile in design.profiles {
-      visit(Sample { name: "{shape_name}_{profile_name}", design, block, profile })
+      name = SampleName { shape: shape_name, thickness: profile_name }
+      visit(Sample { name, design, block, profile })
     }
   }
 }
@@ -25,7 +27,7 @@ pub fn for_each_sample<E>(design: Design, visit: fn(Sample) fails E) {
 pub spec fn Sample.belongs_to(self, family: Design) -> Bool {
   any shape_name, shape in family.shapes {
     any profile_name, profile in family.profiles {
-      @name == "{shape_name}_{profile_name}"
+      @name.text() == "{shape_name}_{profile_name}"
         and @profile == profile
         and @block == Block(family.cell, shape, family.trim, Slope(family.min_angle), family.prune)
         and identical(@design, family)

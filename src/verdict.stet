@@ -1,5 +1,7 @@
 // Whether a sample is ready, in the words that mark it wherever it's reported.
-pub data Verdict { name: Text, is_ready: Bool }
+import ./names { SampleName }
+
+pub data Verdict { name: SampleName, is_ready: Bool }
 
 // This heads a sample's sheet and its drawings, and begins its status line.
 pub fn Verdict.heading(self) -> Text { "{@name}: {@status()}" }

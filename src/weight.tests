@@ -6,6 +6,7 @@ import ./drafts { Draft, Triple, body_centered_with_post, hut }
 import ./helpers { body_centered_cell, box, cube_cell, strut }
 import ./millimeters { Millimeters }
 import ./model { BlockShape, Expected, Family, Settings }
+import ./names { SampleName }
 import ./sample { for_each_sample }
 import ./shape { Cuboid, Shape }
 import ./support { Slope }
@@ -14,7 +15,12 @@ import ./thickness { Profile }
 // The hut's design has a grid of 0.5 mm, and steel of 8 g/cm3.
 fn weigh(cell: Cell, shape: Shape, profile: Profile) -> Estimate {
   block = Block(cell, shape, :cut, Slope(0))
-  estimate(Sample { name: "", design: design.parse(hut.source()), block, profile })
+  estimate(Sample {
+    name: SampleName { shape: "s", thickness: "t" },
+    design: design.parse(hut.source()),
+    block,
+    profile,
+  })
 }
 
 fn is_near(found: F64, expected: F64, tolerance: F64) -> Bool {
