@@ -2,8 +2,8 @@
 import json { Json }
 import ./cell { Cell }
 import ./grid { Length, Point, Strut }
-import ./millimeters { Millimeters, describe_sides }
-import ./mistake
+import ./millimeters { Millimeters }
+import ./mistake { Mistake }
 import ./names { SampleName, is_name, max_sample_name_size }
 import ./plate { Envelope, Gap, Plate, Side }
 import ./shape { Cuboid, Shape }
@@ -34,9 +34,6 @@ pub type GridStep = Millimeters where 0.001 <= it <= 1000
 pub type Density = Decimal(3) where it > 0
 pub data Material { name: Text, density_g_cm3: Density }
 
-// The message says where the mistake is, and what's wrong there.
-pub data Invalid { message: Text }
-
 data DesignFile is Json {
   grid_mm: GridStep,
   material: Material,
@@ -59,11 +56,7 @@ data CellFile {
 }
 
 pub fn parse(source: [u8]) -> Design {
-  file = json.decode_strict<DesignFile>(source) catch e {
-    place = mistake.place_in_entry(e, source) else fail Invalid { message: "{e}" }
-    fail invalid(place, "{e.reason}")
-  }
-
+  file = json.decode_strict<DesignFile>(source) catch e { fail Mistake.from_reader(e, source) }
   from_file(file)
 }
 
@@ -122,16 +115,10 @@ fn parse_plate(file: PlateFile) -> Plate {
 fn check_sizes(shapes: Map<Text, Shape>, cell: CellFile, has_plate: Bool) {
   claim succeeds == is_within_limit(shapes, cell, has_plate)
 
-  allowed = if has_plate { max_struts_on_plate } else { max_struts }
+  limit = if has_plate { max_struts_on_plate } else { max_struts }
   for name, shape in shapes {
     count = strut_count(shape, cell)
-    if count > allowed {
-      (struts, limit) = (count.text().with_commas(), allowed.with_commas())
-      fail invalid(
-        "shapes.{name}",
-        "is too large: it counts as {struts} struts, and the limit is {limit}",
-      )
-    }
+    if count > limit { fail Mistake.too_many_struts(name, count, limit) }
   }
 }
 
@@ -157,11 +144,9 @@ fn check_fit(file: DesignFile, plate: Plate) {
     for profile_name, profile in file.thickness_mm {
       envelope = Envelope(shape, profile, file.grid_mm)
       if not plate.can_hold(envelope) {
-        name = SampleName { shape: shape_name, thickness: profile_name }
-        needed = describe_sides([envelope.width, envelope.depth, envelope.height])
-        fail invalid(
-          "plate.size_mm",
-          "is too small for {name}, which needs {needed} with its margin",
+        fail Mistake.does_not_fit(
+          SampleName { shape: shape_name, thickness: profile_name },
+          envelope,
         )
       }
     }
@@ -185,19 +170,10 @@ spec fn all_fit(
   }
 }
 
-fn invalid(place: Str, problem: Str) -> Invalid {
-  Invalid { message: "{json.quote(place)}: {problem}" }
-}
-
-fn check_names(place: Str, names: [Text]) {
-  if names.is_empty() { fail invalid(place, "needs at least one entry") }
+fn check_names(section: Str, names: [Text]) {
+  if names.is_empty() { fail Mistake.no_entries(section) }
   for name in names {
-    if not is_name(name) {
-      fail invalid(
-        "{place}.{name}",
-        "a name needs lower-case letters, digits or hyphens, and nothing else",
-      )
-    }
+    if not is_name(name) { fail Mistake.bad_name(section, name) }
   }
 }
 
@@ -206,11 +182,8 @@ fn check_sample_names(file: DesignFile) {
 
   for shape_name, _ in file.shapes {
     for profile_name, _ in file.thickness_mm {
-      name = SampleName { shape: shape_name, thickness: profile_name }.text()
-      if name.size > max_sample_name_size {
-        limit = "a sample's name may have at most {max_sample_name_size} characters"
-        fail Invalid { message: "{limit}, but {name} has {name.size}" }
-      }
+      name = SampleName { shape: shape_name, thickness: profile_name }
+      if name.text().size > max_sample_name_size { fail Mistake.long_name(name) }
     }
   }
 }
@@ -227,21 +200,18 @@ fn parse_cell(file: CellFile) -> Cell {
   var points = Map<Text, Point>()
   for name, (x, y, z) in file.points {
     if not (0 <= x <= width and 0 <= y <= depth and 0 <= z <= height) {
-      fail invalid("cell.points.{name}", "is outside the cell")
+      fail Mistake.point_outside_cell(name)
     }
 
     points[name] = Point { x, y, z }
   }
 
-  if file.struts.is_empty() { fail invalid("cell.struts", "needs at least one strut") }
+  if file.struts.is_empty() { fail Mistake.no_struts }
   var struts = List<Strut>()
   for index, (from, to) in file.struts {
-    place = "cell.struts[{index}]"
-    start = points.get(from) else fail invalid(place, "no point is named {json.quote(from)}")
-    end = points.get(to) else fail invalid(place, "no point is named {json.quote(to)}")
-    struts.push(
-      Strut.between(start, end) else fail invalid(place, "its ends are in the same place")
-    )
+    start = points.get(from) else fail Mistake.unknown_point(index, from)
+    end = points.get(to) else fail Mistake.unknown_point(index, to)
+    struts.push(Strut.between(start, end) else fail Mistake.strut_without_length(index))
   }
 
   Cell(Cuboid { width, depth, height }, struts)

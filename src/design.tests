@@ -6,7 +6,7 @@ import ./helpers { box, cone, cylinder, strut }
 
 // Returns the reason that the design is refused, or "accepted".
 fn answer_to(source: Str) -> Text {
-  _ = parse(source) catch e { return e.message }
+  _ = parse(source) catch e { return e.message() }
   "accepted"
 }
 

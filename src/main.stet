@@ -36,7 +36,7 @@ type Failure = bad_input(Text) | write_failed(Text) | print_failed(system.FsErro
 
 fn read_design(file: cli.File) -> Design {
   source = io.read(file.path()) catch e { fail Failure.bad_input("{e}") }
-  design.parse(source) catch e { fail Failure.bad_input("{file.text()}: {e.message}") }
+  design.parse(source) catch e { fail Failure.bad_input("{file.text()}: {e.message()}") }
 }
 
 // Returns whether every sample is ready.
