@@ -1,3 +1,4 @@
+import json
 import ./drafts {
   CellDraft, Draft, Number, PlateDraft, body_centered, hut, hut_cell, hut_on_plate, one_strut,
   repeated_post,

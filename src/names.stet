@@ -9,11 +9,15 @@ pub fn is_name(text: Str) -> Bool {
   not text.is_empty() and text.bytes.all(byte => byte is 'a'..='z' | '0'..='9' | '-')
 }
 
-// It's written as SHAPE_THICKNESS.
 pub data SampleName { shape: Text, thickness: Text }
 
 pub SampleName is Shown {
-  fn text(self) -> Text { "{@shape}_{@thickness}" }
+  fn text(self) -> Text {
+    // A sample's folder and its verdict say which shape and thickness it has.
+    claim result == "{@shape}_{@thickness}"
+
+    "{@shape}_{@thickness}"
+  }
 }
 
 // For a label that hasn't room for it on one line.

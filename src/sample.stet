@@ -27,7 +27,7 @@ pub fn for_each_sample<E>(design: Design, visit: fn(Sample) fails E) {
 pub spec fn Sample.belongs_to(self, family: Design) -> Bool {
   any shape_name, shape in family.shapes {
     any profile_name, profile in family.profiles {
-      @name.text() == "{shape_name}_{profile_name}"
+      @name == SampleName { shape: shape_name, thickness: profile_name }
         and @profile == profile
         and @block == Block(family.cell, shape, family.trim, Slope(family.min_angle), family.prune)
         and identical(@design, family)
