@@ -1,3 +1,4 @@
+import math { pi }
 import random
 import ./block { Block }
 import ./cell { Cell }

@@ -14,9 +14,9 @@ test "the share of the draws that fall in a corner is found to within 0.4%" (
   expect (found / (length * pi * reach.powi(3) / 6.0) - 1.0).abs() <= 0.004
 }
 
-fn count_probes(max_probes: Int, probe: fn(Draw) -> F64) -> Int {
+fn count_probes(budget: Int, probe: fn(Draw) -> F64) -> Int {
   var probes = 0
-  _ = settled_mean(max_probes, draw => {
+  _ = settled_mean(budget, draw => {
     probes += 1
     probe(draw)
   })

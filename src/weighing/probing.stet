@@ -8,19 +8,28 @@ const series_count = 32
 // Probing stops at this standard error, which is a fifth of the 0.4% that a weight may be off by.
 const max_error = 0.0008
 
-// How many probes each series makes before they're first compared, by how many can be afforded.
-const max_first_sweep = 1400
+// Probing goes in sweeps, in which every series makes the same number of probes. Whether the mean
+// has settled is asked only between sweeps.
+//
+// A first sweep usually has this many probes in each series, or 44,800 in all. That's enough for an
+// ordinary cell to settle in a sweep or two. The exact number isn't special, but another would
+// change the last digits of every weight.
+const usual_first_sweep = 1400
+
+// If the budget is less than that, the first sweep shrinks to fit it, but not below this. So even
+// the most crowded sample gets 2,048 probes, which is enough to be within a few percent.
 const min_first_sweep = 64
 
 // Chooses where a probe goes. Each of the four numbers is from 0 to 1.
 pub data Draw { on_line: F64, in_cube: Vec3<F64> }
 
-// If the mean hasn't settled by the sweep that reaches `max_probes`, it's given as it stands.
-pub fn settled_mean(max_probes: Int, probe: fn(Draw) -> F64) -> F64 {
+// `budget` is a number of probes. The sweep that uses it up is finished, and then the mean is given
+// as it stands, even if it hasn't settled.
+pub fn settled_mean(budget: Int, probe: fn(Draw) -> F64) -> F64 {
   var rng = random.new(1)  // The seed is fixed, so that a design always gives the same sheet.
   var in_cube = List.filled_by(series_count, _ => vec3(rng.float(), rng.float(), rng.float()))
   var sums = List.filled(series_count, 0.0), probes = 0
-  var sweep = max_probes.ceil_div(series_count).clamp(min_first_sweep, max_first_sweep)
+  var sweep = budget.ceil_div(series_count).clamp(min_first_sweep, usual_first_sweep)
   loop {
     // The series sweep along the line together, so that what it picks is read in order.
     for slice in 0..sweep {
@@ -32,7 +41,7 @@ pub fn settled_mean(max_probes: Int, probe: fn(Draw) -> F64) -> F64 {
     }
 
     probes += series_count * sweep
-    if has_settled(sums) or probes >= max_probes { return sums.sum() / F64(probes) }
+    if has_settled(sums) or probes >= budget { return sums.sum() / F64(probes) }
 
     // Sweeps of one length could stay in step with a lattice's pattern, and take long to settle.
     sweep += sweep / 16
