@@ -110,6 +110,7 @@ pub type Obstacle =
   | remnant(pruned: Int, kept: Int)  // Pruning took more struts than it left.
 
 // This is the one list of what makes a block NOT READY. A sheet gives them in this order.
+// It does no arithmetic, so that claims about readiness needn't assume that nothing overflows.
 pub fn Block.obstacles(self) -> List<Obstacle> {
   (midair, flat) = (@faults.midair_points.size, @faults.flat_struts.size)
   kept = @lattice.struts.size

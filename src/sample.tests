@@ -4,7 +4,8 @@ import ./sheet
 import ./tables
 import ./weight { Estimate }
 
-// main.tests compares whole families. This skips the disk and the weight, to try far more designs.
+// end_to_end/files.tests compares whole families. This skips the disk and the weight, to try far
+// more designs.
 test "the files agree with a plain model" (
   settings: Settings,
   shape: BlockShape,

@@ -4,7 +4,7 @@
 set -eu
 . "$(dirname "$0")/helpers.sh"
 
-# Prints a design that's 40 body-centered cells deep and high, given its width and any more settings.
+# Prints a block that is 40 cells deep and high, given its width and any more settings.
 block() {
   width=$1
   shift

@@ -38,6 +38,7 @@ test "a reader that closes its pipe ends the run quietly, whatever the verdict" 
 }
 
 test "whatever fails, the family is written whole or not at all" with scenarios {
+  set_time_limit(120s)
   with_tool(() => check_all_or_nothing("hut.json out"))
 }
 
